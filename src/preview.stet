@@ -1,0 +1,35 @@
+// What the gauges will read after a move, if nothing else enters.
+import ./bridge { Gauge, exact_reading }
+import ./game { Game, Move }
+
+// Returns the reading at each of the next beats, or none if the move isn't allowed. There's one for
+// each cell of the deck, since by then even a truck that enters now is about to leave.
+//
+// The readings go on past an overload, to show how much relief a companion would have to bring.
+pub fn readings(game: Game, move: Move, gauge: Gauge) -> List<Int>? {
+  claim (result is not none) == game.allows(move)
+  claim if result is some(ahead) { ahead.size == game.shift.bridge.length }
+
+  var next = copy game
+  if not next.play(move) { return none }
+  List.filled_by(next.shift.bridge.length, holds => gauge.reading(next.admitted, next.beat + holds))
+}
+
+// Makes a move and then holds for as long as the game allows, and returns whether the gauge read
+// what the preview said at every beat. It's here for its claim.
+pub fn comes_true(take start: Game, move: Move, gauge: Gauge) -> Bool {
+  claim result
+
+  promised = readings(start, move, gauge) else return true
+  var game = start
+  if not game.play(move) { return false }
+  spec first = game
+  for holds, reading in promised {
+    invariant game.beat == first.beat + holds and game.admitted == first.admitted
+
+    if game.reading(gauge) != reading { return false }
+    if not game.play(:hold) { break }
+  }
+
+  true
+}

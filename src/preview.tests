@@ -1,0 +1,30 @@
+import ./bridge { Bridge, Weight }
+import ./game { Shift }
+
+const gauge_a = Gauge { name: "A", cell: 1, line: [4, 8, -4, -2], limit: 40 }
+
+fn after(queue: [Weight], moves: [Move]) -> Game {
+  two_spans = Bridge { spans: [2, 2], length: 4, gauges: [gauge_a] }
+  var game = Game.new(Shift { bridge: two_spans, queue, beats: 10 })
+  for move in moves { _ = game.play(move) }
+  game
+}
+
+test "it shows the trucks on the deck, with or without the one at the gate" {
+  game = after([2, 6], [:admit])
+  expect readings(game, :hold, gauge_a) == [16, -8, -4, 0]
+  expect readings(game, :detour, gauge_a) == [16, -8, -4, 0]
+  expect readings(game, :admit, gauge_a) == [40, 40, -28, -12]
+}
+
+test "it goes on past an overload" {
+  expect readings(after([7], []), :admit, gauge_a) == [28, 56, -28, -14]
+}
+
+test "there's no preview of admitting a truck when none is waiting" {
+  expect readings(after([2], [:admit]), :admit, gauge_a) is none
+}
+
+test "it comes true in any game" (queue: List<Weight>, moves: List<Move>, move: Move) {
+  expect comes_true(after(queue, moves), move, gauge_a)
+}
