@@ -1,0 +1,69 @@
+// The levels, in order.
+import ./bridge { Bridge }
+import ./bridges
+import ./level { Level, parse_steps }
+
+// These are worked out as the program is built, so an unsafe sequence stops the build.
+pub const lessons: List<Level> = [
+  lesson(
+    "First shift",
+    "Each is light enough alone. Hold while the admit preview shows an overload.",
+    bridges.weak_west,
+    "3 . . . 4 2 . . . 5 3",
+    spare_beats: 6,
+  ),
+  lesson(
+    "A friend ahead",
+    "6t is too much alone. Admit it as the truck ahead nears the dip in the curve.",
+    bridges.weak_west,
+    "4 . . . . 6 . . . 3 . . 7 . . . 2 3 . 6",
+    spare_beats: 5,
+  ),
+  lesson(
+    "A friend behind",
+    "Admit 6t despite the preview, then send the next trucks after it to save it.",
+    bridges.weak_east,
+    "6 3 . . 2 . . 7 . . . . . 5",
+    spare_beats: 5,
+  ),
+  lesson(
+    "The long way round",
+    "No companion here can balance 9t. Pay for its detour, and save the rest.",
+    bridges.weak_west,
+    "2 x9 4 . . . 6 . . . 5 . . . 7",
+    spare_beats: 4,
+  ),
+  lesson(
+    "Both banks",
+    "A heavy truck now needs one friend ahead of it and another behind.",
+    bridges.two_spans,
+    "3 . . . . . 7 . . . 4 2 . . 6 . . . . 3",
+    spare_beats: 4,
+  ),
+  lesson(
+    "Three spans",
+    "The middle span is the weakest, but the spans on both sides can lift it.",
+    bridges.three_spans,
+    "3 . . . 7 . . 4 2 5 . . 8 . . 4 3",
+    spare_beats: 5,
+  ),
+  lesson(
+    "Over the pier",
+    "Both spans beside a pier strain it, so a close friend can be a burden too.",
+    bridges.weak_pier,
+    "3 . . 7 . . . . 4 2 x9 3 . 8 . . . . 5 . 2",
+    spare_beats: 3,
+  ),
+  lesson(
+    "The viaduct",
+    "With the right escort, even 9t can cross.",
+    bridges.viaduct,
+    "3 . . 7 . 4 2 3 . 8 . . 4 5 . . 9 . . 6 . . 3",
+    spare_beats: 3,
+  ),
+]
+
+fn lesson(title: Str, tip: Str, bridge: Bridge, sequence: Str, spare_beats: Size) -> Level {
+  steps = parse_steps(sequence) else panic("a lesson's sequence is misspelled")
+  Level.around(title, tip, bridge, steps, spare_beats) else panic("a lesson's sequence isn't safe")
+}
