@@ -48,3 +48,14 @@ pub fn Bridge.is_overloaded(self, trucks: [Truck], beat: Size) -> Bool {
 pub spec fn within_limits(bridge: Bridge, trucks: [Truck], beat: Int) -> Bool {
   every gauge in bridge.gauges { exact_reading(gauge, trucks, beat) <= gauge.limit }
 }
+
+// Returns whether these trucks all get across, if no others enter.
+pub fn Bridge.carries(self, trucks: [Truck]) -> Bool {
+  for truck in trucks {
+    for beat in truck.entered..=truck.entered + @length {
+      if @is_overloaded(trucks, beat) { return false }
+    }
+  }
+
+  true
+}

@@ -27,3 +27,10 @@ test "a reading at the limit is safe, and one above it isn't" {
 test "relief never overloads a gauge" {
   expect not short_bridge(1).is_overloaded([Truck { weight: 9, entered: 0 }], 2)
 }
+
+test "a bridge carries a heavy truck only with a companion in the right place" {
+  heavy = Truck { weight: 6, entered: 2 }
+  expect not short_bridge(40).carries([heavy])
+  expect not short_bridge(40).carries([Truck { weight: 2, entered: 0 }, heavy])
+  expect short_bridge(40).carries([Truck { weight: 2, entered: 1 }, heavy])
+}

@@ -1,0 +1,34 @@
+// The line that tells the player how things stand.
+import extra/tui { Run, Style }
+import ./game { Game }
+import ./layout { gauge_letter }
+import ./level { Level }
+
+pub fn line(level: Level, game: Game) -> Run {
+  match game.phase() {
+    :open => Run { text: level.tip }
+    :clearing => Run { text: "The last trucks are rolling across." }
+    :finished => Run { text: outcome(level, game), style: Style { color: :green, bold: true } }
+    :overloaded => Run { text: overload(level, game), style: Style { color: :red, bold: true } }
+  }
+}
+
+fn stars(level: Level, game: Game) -> Text {
+  earned = level.stars(game.score())
+  "★".repeat(earned) + "☆".repeat(3 - earned)
+}
+
+fn outcome(level: Level, game: Game) -> Text {
+  var text = "{stars(level, game)} Shift over: {game.delivered()}t delivered"
+  if not game.detoured.is_empty() { text.add(", {game.detoured.size} detoured") }
+  if not game.waiting.is_empty() { text.add(", {game.waiting.size} left in line") }
+  text + "."
+}
+
+fn overload(level: Level, game: Game) -> Text {
+  gauges = game.shift.bridge.gauges
+  index = gauges.find_where(gauge => gauge.is_passed_by(game.reading(gauge)))
+    else panic("an overloaded game has a gauge that's over its limit")
+  strain = "Gauge {gauge_letter(index)} read {game.reading(gauges[index])}"
+  "{stars(level, game)} Overload! {strain}, over its limit of {gauges[index].limit}."
+}
