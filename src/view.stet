@@ -2,6 +2,7 @@
 import extra/term_ui as ui
 import extra/tui { Frame, Key, Run, Style }
 import ./app { App }
+import ./curves
 import ./game { Game }
 import ./layout { screen_columns, screen_rows }
 import ./scene
@@ -20,7 +21,7 @@ pub fn show(edit app: App) {
     } else {
       ui.row(() => {
         ui.spacer()
-        ui.column(width: :fixed(screen_columns), () => board(app))
+        ui.column(width: :fixed(screen_columns), () => board(app, rows))
         ui.spacer()
       })
 
@@ -42,11 +43,30 @@ fn play_keys(edit app: App) {
   if app.game.phase() is :clearing and ui.every("roll", rolling_beat) { app.play(:hold) }
 }
 
-fn board(app: App) {
+// Returns the scale of the curves and the gap between the parts of the board: the largest that fit.
+fn spacing(gauges: Size, rows: Size) -> (Size, Size) {
+  fixed_rows = 3 + scene.height
+  choices: [(Size, Size); 4] = [(2, 1), (2, 0), (1, 1), (1, 0)]
+  choices.first_where(((scale, gap)) => {
+    fixed_rows + gauges * scale * curves.rows_per_scale + (gauges + 2) * gap <= rows
+  }) else panic("every bridge fits the smallest screen")
+}
+
+fn board(app: App, rows: Size) {
   game = app.game
-  ui.canvas(height: :fixed(1), (edit frame) => draw_header(edit frame, app, game))
-  ui.canvas(height: :fixed(scene.height), (edit frame) => scene.draw(edit frame, game))
-  ui.styled_text([Run { text: " " }, status.line(app.level, game)], wraps: false)
+  gauges = game.shift.bridge.gauges.size
+  (scale, gap) = spacing(gauges, rows)
+  ui.column(gap: gap, () => {
+    ui.canvas(height: :fixed(1), (edit frame) => draw_header(edit frame, app, game))
+    ui.canvas(height: :fixed(scene.height), (edit frame) => scene.draw(edit frame, game))
+    for index in 0..gauges {
+      height = scale * curves.rows_per_scale
+      ui.canvas(height: :fixed(height), (edit frame) => curves.draw(edit frame, game, index))
+    }
+
+    ui.styled_text([Run { text: " " }, status.line(app.level, game)], wraps: false)
+  })
+
   key_line()
 }
 

@@ -31,7 +31,10 @@ fn screen_after(keys: Str) -> Text {
 
 test "an admitted truck leaves the queue, and moves a cell with each decision" {
   expect screen_after("").contains("3t 4t 2t 5t 3t")
-  lines = screen_after("ahd").lines().map(line => Text(line.trim_end()))
+  lines = screen_after("ahd")
+    .lines()
+    .filter(line => not line.is_blank())
+    .map(line => Text(line.trim_end()))
   expect lines[0].ends_with("Score -3 of 17   Gate closes in 14")
   expect lines[1] == " Next in line   2t 5t 3t"
   expect lines[2] == "  3t▙ 5t▙ 2t▙ ●         3t▙"
@@ -63,4 +66,10 @@ test "a small terminal says what it needs, and takes no moves unseen" {
   expect player.press("a").contains("at least 80 by 24") and player.app.game.beat == 0
   _ = player.press("q")
   expect player.session.has_quit()
+}
+
+test "a gauge shows its reading, and the product that each truck adds" {
+  screen = screen_after("ahhhhhha")
+  expect screen.contains("4×2  4   6   8   6   4   2") and screen.contains("3×-2 -3  -4")
+  expect screen.contains("  2 limit 40")
 }
