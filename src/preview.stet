@@ -15,6 +15,22 @@ pub fn readings(game: Game, move: Move, gauge: Gauge) -> List<Int>? {
   List.filled_by(next.shift.bridge.length, holds => gauge.reading(next.admitted, next.beat + holds))
 }
 
+// A gauge, by its index, that will pass its limit in this many beats.
+pub data Danger { gauge: Size, beats: Size }
+
+// Returns the first overload that's coming, if the player only holds.
+pub fn first_danger(game: Game) -> Danger? {
+  var dangers = List<Danger>()
+  for index, gauge in game.shift.bridge.gauges {
+    ahead = try readings(game, :hold, gauge)
+    if ahead.find_where(reading => gauge.is_passed_by(reading)) is some(holds) {
+      dangers.push(Danger { gauge: index, beats: holds + 1 })
+    }
+  }
+
+  dangers.min_by(danger => danger.beats)
+}
+
 // Makes a move and then holds for as long as the game allows, and returns whether the gauge read
 // what the preview said at every beat. It's here for its claim.
 pub fn comes_true(take start: Game, move: Move, gauge: Gauge) -> Bool {

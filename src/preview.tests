@@ -28,3 +28,8 @@ test "there's no preview of admitting a truck when none is waiting" {
 test "it comes true in any game" (queue: List<Weight>, moves: List<Move>, move: Move) {
   expect comes_true(after(queue, moves), move, gauge_a)
 }
+
+test "it finds the overload that holding leads to" {
+  expect first_danger(after([7, 1], [:admit])) == Danger { gauge: 0, beats: 1 }
+  expect first_danger(after([5, 1], [:admit])) is none
+}

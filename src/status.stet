@@ -3,14 +3,22 @@ import extra/tui { Run, Style }
 import ./game { Game }
 import ./layout { gauge_letter }
 import ./level { Level }
+import ./preview
 
 pub fn line(level: Level, game: Game) -> Run {
   match game.phase() {
-    :open => Run { text: level.tip }
+    :open => warning(game) else Run { text: level.tip }
     :clearing => Run { text: "The last trucks are rolling across." }
     :finished => Run { text: outcome(level, game), style: Style { color: :green, bold: true } }
     :overloaded => Run { text: overload(level, game), style: Style { color: :red, bold: true } }
   }
+}
+
+fn warning(game: Game) -> Run? {
+  danger = try preview.first_danger(game)
+  when = danger.beats.with_noun("beat", "beats")
+  text = "Gauge {gauge_letter(danger.gauge)} will pass its limit in {when} if nothing else enters!"
+  Run { text, style: Style { color: :yellow, bold: true } }
 }
 
 fn stars(level: Level, game: Game) -> Text {

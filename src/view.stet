@@ -3,6 +3,7 @@ import extra/term_ui as ui
 import extra/tui { Frame, Key, Run, Style }
 import ./app { App }
 import ./curves
+import ./forecast
 import ./game { Game }
 import ./layout { screen_columns, screen_rows }
 import ./scene
@@ -45,10 +46,10 @@ fn play_keys(edit app: App) {
 
 // Returns the scale of the curves and the gap between the parts of the board: the largest that fit.
 fn spacing(gauges: Size, rows: Size) -> (Size, Size) {
-  fixed_rows = 3 + scene.height
+  fixed_rows = 3 + scene.height + forecast.height(gauges)
   choices: [(Size, Size); 4] = [(2, 1), (2, 0), (1, 1), (1, 0)]
   choices.first_where(((scale, gap)) => {
-    fixed_rows + gauges * scale * curves.rows_per_scale + (gauges + 2) * gap <= rows
+    fixed_rows + gauges * scale * curves.rows_per_scale + (gauges + 3) * gap <= rows
   }) else panic("every bridge fits the smallest screen")
 }
 
@@ -64,6 +65,10 @@ fn board(app: App, rows: Size) {
       ui.canvas(height: :fixed(height), (edit frame) => curves.draw(edit frame, game, index))
     }
 
+    ui.canvas(
+      height: :fixed(forecast.height(gauges)),
+      (edit frame) => forecast.draw(edit frame, game),
+    )
     ui.styled_text([Run { text: " " }, status.line(app.level, game)], wraps: false)
   })
 

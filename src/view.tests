@@ -73,3 +73,31 @@ test "a gauge shows its reading, and the product that each truck adds" {
   expect screen.contains("4×2  4   6   8   6   4   2") and screen.contains("3×-2 -3  -4")
   expect screen.contains("  2 limit 40")
 }
+
+// Returns the numbers on the first line that has this label.
+fn numbers_on(screen: Str, label: Str) -> List<Int> {
+  lines = screen.lines()
+  line = lines.first_where(text => text.contains(label)) else panic("no line has that label")
+  line.words().filter_map(word => word.to_int())
+}
+
+test "the preview has a row for admitting and a row for holding" {
+  screen = screen_after("a")
+  expect numbers_on(screen, "If admit")
+    == [20, 34, 48, 50, 36, 22, 2, -17, -24, -28, -25, -18, -11, -4]
+  expect numbers_on(screen, "If hold") == [12, 18, 24, 18, 12, 6, -6, -9, -12, -12, -9, -6, -3, 0]
+}
+
+test "the meter goes on to show what the preview said" {
+  var player = Player.new()
+  promised = numbers_on(player.press("ahhh"), "If admit")
+  for holds, reading in promised[..12] {
+    screen = player.press(if holds == 0 { "a" } else { "h" })
+    expect numbers_on(screen, "limit 40")[0] == reading
+  }
+}
+
+test "a coming overload is counted down" {
+  expect screen_after("aa").contains("Gauge A will pass its limit in 2 beats")
+  expect screen_after("aah").contains("Gauge A will pass its limit in 1 beat ")
+}
