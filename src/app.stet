@@ -6,7 +6,7 @@ import ./level { Level }
 pub type App { pub readonly level: Level, pub readonly game: Game }
 
 pub fn App.new() -> App {
-  first = campaign.lessons[0]
+  first = campaign.level_at(1)
   App { level: first, game: Game.new(first.shift) }
 }
 

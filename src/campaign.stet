@@ -1,10 +1,38 @@
-// The levels, in order.
+// The levels, in order: the lessons, and then as many made-up shifts as the player likes.
+import random
 import ./bridge { Bridge }
 import ./bridges
 import ./level { Level, parse_steps }
+import ./traffic
+
+pub type LevelNumber = Int where it >= 1
+
+// The same number always gives the same level.
+pub fn level_at(number: LevelNumber) -> Level {
+  if number <= lessons.size { lessons[number - 1] } else { made_up(number - lessons.size - 1) }
+}
+
+const rotation: List<(Text, Bridge)> = [
+  ("Ford road", bridges.two_spans),
+  ("Mill crossing", bridges.three_spans),
+  ("Old pier", bridges.weak_pier),
+  ("Quarry viaduct", bridges.viaduct),
+]
+
+// With more than this, the queue wouldn't always fit on its line of the screen.
+const most_heavy_trucks = 5
+
+// Each round of the bridges brings one more heavy truck.
+fn made_up(index: Int) -> Level {
+  (title, crossing) = rotation[index % rotation.size]
+  var rng = random.new(index)
+  steps = traffic.sequence(edit rng, crossing, min(2 + index / rotation.size, most_heavy_trucks))
+  tip = "Purple trucks can't cross alone. Their companions are somewhere in the line."
+  Level.around(title, tip, crossing, steps, 4) else panic("a made-up sequence is safe")
+}
 
 // These are worked out as the program is built, so an unsafe sequence stops the build.
-pub const lessons: List<Level> = [
+const lessons: List<Level> = [
   lesson(
     "First shift",
     "Each is light enough alone. Hold while the admit preview shows an overload.",

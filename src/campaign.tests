@@ -27,3 +27,25 @@ test "no lesson is won by waving everyone on at once" {
     expect safe_score(level.shift, level.shift.queue.map(_ => :admit)) is none
   }
 }
+
+fn expect_playable(number: LevelNumber) {
+  made = level_at(number)
+  expect safe_score(made.shift, made.solution) == made.target
+  expect needs_a_companion(made)
+  expect made.shift.queue.size <= 21
+}
+
+test "the first made-up levels can be won, and need companions" {
+  for number in 9..=100 { expect_playable(number) }
+}
+
+test "so can any other" (number: LevelNumber) {
+  if number > 8 { expect_playable(number) }
+}
+
+test "so can the last" { expect_playable(Int.max_value()) }
+
+test "a number always gives the same level, and the next round gives another" {
+  expect level_at(40) == level_at(40)
+  expect level_at(40).shift.queue != level_at(44).shift.queue
+}
