@@ -1,14 +1,50 @@
-// The player's session. This module knows nothing about the screen.
-import ./campaign
+// The player's session: the level, the game on it, and the best scores. This module knows nothing
+// about the screen.
+import ./campaign { LevelNumber }
 import ./game { Game, Move }
 import ./level { Level }
 
-pub type App { pub readonly level: Level, pub readonly game: Game }
+// `past` has the game as it was before each of the player's decisions.
+pub type App {
+  pub readonly number: LevelNumber,
+  pub readonly level: Level,
+  pub readonly game: Game,
+  past: List<Game> = [],
+  best_scores: Map<LevelNumber, Int> = Map(),
+}
 
-pub fn App.new() -> App {
-  first = campaign.level_at(1)
-  App { level: first, game: Game.new(first.shift) }
+pub fn App.new(number: LevelNumber) -> App {
+  first = campaign.level_at(number)
+  App { number, level: first, game: Game.new(first.shift) }
 }
 
 // A move that the game doesn't allow is ignored.
-pub fn App.play(edit self, move: Move) { _ = @game.play(move) }
+pub fn App.play(edit self, move: Move) {
+  // Rolling on isn't a decision, so one undo goes back over all of it.
+  if @game.phase() is :open { @past.push(@game) }
+  if @game.play(move) and @game.is_over() {
+    score = @game.score()
+    edit best = @best_scores.get_or_insert(@number, score)
+    best = max(best, score)
+  }
+}
+
+pub fn App.undo(edit self) {
+  if @past.pop() is some(earlier) { @game = earlier }
+}
+
+pub fn App.restart(edit self) {
+  @game = Game.new(@level.shift)
+  @past.clear()
+}
+
+// Returns the best score that a game on this level has ended with.
+pub fn App.best_score(self) -> Int? { @best_scores.get(@number) }
+
+// Starts the level that's this many after the current one, if there is one.
+pub fn App.change_level(edit self, step: Int) {
+  sum = @number.checked_add(step) else return
+  @number = LevelNumber.of(sum) else return
+  @level = campaign.level_at(@number)
+  @restart()
+}

@@ -65,6 +65,8 @@ pub fn Game.phase(self) -> Phase {
   if @admitted.all(truck => @is_across(truck)) { :finished } else { :clearing }
 }
 
+pub fn Game.is_over(self) -> Bool { @phase() is :finished | :overloaded }
+
 pub fn Game.allows(self, move: Move) -> Bool {
   match @phase() {
     :open => true

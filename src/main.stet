@@ -7,10 +7,15 @@ import screen_io { ScreenIo }
 import terminal
 import extra/term_ui as ui
 import ./app { App }
+import ./campaign { LevelNumber }
 import ./view
 
 // Wave Them onto the Bridge: a game of balancing heavy trucks on a continuous bridge.
-data Options is cli.Cli {}
+data Options {
+  level: LevelNumber = 1,  // start at this level
+}
+
+Options is cli.Cli { level as "-l --level N" }
 
 // How long the program has to finish after a signal such as SIGTERM.
 const time_to_stop = 5s
@@ -29,8 +34,8 @@ fn run_on_screen(edit app: App) -> ui.Ending {
 }
 
 fn main() -> u8 {
-  _ = cli.read<Options>("wave-them-on") catch e { return cli.report(e) }
-  var app = App.new()
+  options = cli.read<Options>("wave-them-on") catch e { return cli.report(e) }
+  var app = App.new(options.level)
   ending = run_on_screen(edit app) catch e {
     return io.report(1, "wave-them-on: can't use the terminal: {e}")
   }

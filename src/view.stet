@@ -12,7 +12,8 @@ import ./status
 // Once there's nothing left to decide, the trucks roll on by themselves at this pace.
 const rolling_beat = 160ms
 
-const key_labels = [("a", "admit"), ("h", "hold"), ("d", "detour"), ("q", "quit")]
+const playing_keys = "a admit, h hold, d detour, u undo, r retry, n/p level, q quit"
+const ended_keys = "n next level, u undo, r retry, p previous, q quit"
 
 // This runs again after every key or timer, so the state changes only inside a handler.
 pub fn show(edit app: App) {
@@ -41,6 +42,10 @@ fn play_keys(edit app: App) {
   if is_either_pressed('a', :right) { app.play(:admit) }
   if is_either_pressed('h', :char(' ')) { app.play(:hold) }
   if is_either_pressed('d', :down) { app.play(:detour) }
+  if is_either_pressed('u', :left) { app.undo() }
+  if ui.is_pressed(:char('r')) { app.restart() }
+  if ui.is_pressed(:char('n')) { app.change_level(1) }
+  if ui.is_pressed(:char('p')) { app.change_level(-1) }
   if app.game.phase() is :clearing and ui.every("roll", rolling_beat) { app.play(:hold) }
 }
 
@@ -72,7 +77,7 @@ fn board(app: App, rows: Size) {
     ui.styled_text([Run { text: " " }, status.line(app.level, game)], wraps: false)
   })
 
-  key_line()
+  key_line(if game.is_over() { ended_keys } else { playing_keys })
 }
 
 fn draw_header(edit frame: Frame, app: App, game: Game) {
@@ -83,14 +88,17 @@ fn draw_header(edit frame: Frame, app: App, game: Game) {
     "Gate closed"
   }
 
-  figures = "Score {game.score()} of {app.level.target}   {gate.pad_end(17)} "
-  frame.put(0, 0, " {app.level.title}".pad_end(frame.columns), style)
+  best = if app.best_score() is some(score) { "Best {score}   " } else { "" }
+  figures = "  {best}Score {game.score()} of {app.level.target}   {gate.pad_end(17)} "
+  frame.put(0, 0, " Level {app.number}: {app.level.title}".pad_end(frame.columns), style)
   frame.put(frame.columns - figures.size, 0, figures, style)
 }
 
-fn key_line() {
+// `keys` has entries such as "a admit", with commas between them.
+fn key_line(keys: Str) {
   var runs = List<Run>()
-  for (key, label) in key_labels {
+  for entry in keys.split(',') {
+    (key, some(label)) = entry.trim().cut(' ') else panic("each key has a label")
     runs.push(Run { text: " {key}", style: Style { color: :cyan, bold: true } })
     runs.push(Run { text: " {label} ", style: Style { dim: true } })
   }

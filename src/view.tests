@@ -3,7 +3,7 @@
 type Player { app: App, session: ui.Session }
 
 fn Player.new(size: (Int, Int) = (80, 24)) -> Player {
-  Player { app: App.new(), session: ui.Session.new(size) }
+  Player { app: App.new(1), session: ui.Session.new(size) }
 }
 
 fn Player.screen(edit self) -> Text {
@@ -100,4 +100,34 @@ test "the meter goes on to show what the preview said" {
 test "a coming overload is counted down" {
   expect screen_after("aa").contains("Gauge A will pass its limit in 2 beats")
   expect screen_after("aah").contains("Gauge A will pass its limit in 1 beat ")
+}
+
+test "u takes back an overload, r starts again, and n and p change the level" {
+  expect screen_after("aahu") == screen_after("aa")
+  expect screen_after("aaahu").contains("Best 0   Score 0 of 17   Gate closes in 14")
+  expect screen_after("ahdr") == screen_after("")
+  expect screen_after("annp").contains("Level 2: A friend ahead")
+}
+
+test "typing each level's solution wins it, and the smallest screen has room for everything" {
+  var player = Player.new()
+  for _ in 1..=30 {
+    screen = player.screen()
+    expect screen.contains(player.app.level.tip) and screen.contains("q quit")
+    expect screen.contains(player.app.game.waiting.map(weight => "{weight}t").join(" "))
+    expect not screen.contains("…")
+    _ = player.press(player.app.level.solution.map(move => Text(move.name[..1])).join(""))
+    expect player.wait(16, rolling_beat).contains("★★★ Shift over")
+    _ = player.press("n")
+  }
+}
+
+test "any keys leave a whole screen, at any size" (choices: List<u8>, wider: u8, taller: u8) {
+  var player = Player.new((80 + wider / 8, 24 + taller / 8))
+  _ = player.screen()
+  for choice in choices.first_items(100) {
+    events = player.session.active_events()
+    player.session.send_event(events[choice % events.size])
+    expect player.wait(1, rolling_beat).contains("q quit")
+  }
 }

@@ -1,0 +1,49 @@
+fn App.play_all(edit self, moves: [Move]) {
+  for move in moves { @play(move) }
+  while @game.phase() is :clearing { @play(:hold) }
+}
+
+test "undo takes back the last decision, wherever that led" (moves: List<Move>, last: Move) {
+  var app = App.new(1)
+  app.play_all(moves)
+  if app.game.is_over() { app.undo() }
+  before = copy app.game
+  app.play_all([last])
+  app.undo()
+  expect app.game == before and before.phase() is :open
+}
+
+test "undo does nothing at the start, or after a restart" {
+  var app = App.new(1)
+  app.undo()
+  app.play_all([:admit, :hold])
+  app.restart()
+  app.undo()
+  expect app.game == App.new(1).game
+}
+
+test "each level keeps its best score" {
+  var app = App.new(1)
+  app.play(:admit)
+  expect app.best_score() is none
+  app.play_all([:admit, :admit, :hold])
+  expect app.best_score() == 0
+  for moves in [copy app.level.solution, List.filled(5, Move.detour)] {
+    app.restart()
+    app.play_all(moves)
+    expect app.best_score() == 17
+  }
+
+  app.change_level(1)
+  expect app.best_score() is none
+  app.change_level(-1)
+  expect app.best_score() == 17
+}
+
+test "there's no level before the first or after the last" {
+  (number, step) = each((1, -1), (Int.max_value(), 1))
+  var app = App.new(number)
+  app.play(:hold)
+  app.change_level(step)
+  expect app.number == number and app.game.beat == 1
+}
