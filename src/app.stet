@@ -1,14 +1,17 @@
 // The player's session: the level, the game on it, and the best scores. This module knows nothing
 // about the screen.
 import ./campaign { LevelNumber }
+import ./demo { Demo }
 import ./game { Game, Move }
 import ./level { Level }
 
-// `past` has the game as it was before each of the player's decisions.
+// `past` has the game as it was before each of the player's decisions. A `demo` has a game of
+// its own, so watching one changes neither the player's game nor a best score.
 pub type App {
   pub readonly number: LevelNumber,
   pub readonly level: Level,
   pub readonly game: Game,
+  pub demo: Demo? = none,
   past: List<Game> = [],
   best_scores: Map<LevelNumber, Int> = Map(),
 }

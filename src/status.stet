@@ -1,5 +1,6 @@
 // The line that tells the player how things stand.
 import extra/tui { Run, Style }
+import ./demo { Demo }
 import ./game { Game }
 import ./layout { gauge_letter }
 import ./level { Level }
@@ -12,6 +13,16 @@ pub fn line(level: Level, game: Game) -> Run {
     :finished => Run { text: outcome(level, game), style: Style { color: :green, bold: true } }
     :overloaded => Run { text: overload(level, game), style: Style { color: :red, bold: true } }
   }
+}
+
+pub fn demo_line(demo: Demo) -> Run {
+  progress = match demo.game.phase() {
+    :open => "next it will {demo.next_move()}."
+    :clearing => "the last trucks are rolling across."
+    :finished | :overloaded => "it scored {demo.game.score()}."
+  }
+
+  Run { text: "The known safe sequence: {progress}", style: Style { color: :cyan, bold: true } }
 }
 
 fn warning(game: Game) -> Run? {

@@ -3,6 +3,7 @@ import extra/term_ui as ui
 import extra/tui { Frame, Key, Run, Style }
 import ./app { App }
 import ./curves
+import ./demo { Demo }
 import ./forecast
 import ./game { Game }
 import ./layout { screen_columns, screen_rows }
@@ -11,9 +12,11 @@ import ./status
 
 // Once there's nothing left to decide, the trucks roll on by themselves at this pace.
 const rolling_beat = 160ms
+const demo_beat = 600ms
 
-const playing_keys = "a admit, h hold, d detour, u undo, r retry, n/p level, q quit"
-const ended_keys = "n next level, u undo, r retry, p previous, q quit"
+const playing_keys = "a admit, h hold, d detour, u undo, r retry, s solve, n/p level, q quit"
+const ended_keys = "n next level, u undo, r retry, s solve, p previous, q quit"
+const demo_keys = "Space pause or resume, s back to your game, q quit"
 
 // This runs again after every key or timer, so the state changes only inside a handler.
 pub fn show(edit app: App) {
@@ -27,7 +30,7 @@ pub fn show(edit app: App) {
         ui.spacer()
       })
 
-      play_keys(edit app)
+      if app.demo is none { handle_play(edit app) } else { handle_demo(edit app) }
     }
   })
 
@@ -38,15 +41,27 @@ fn is_either_pressed(letter: Char, other: Key) -> Bool {
   ui.is_pressed(:char(letter)) or ui.is_pressed(other)
 }
 
-fn play_keys(edit app: App) {
+fn handle_play(edit app: App) {
   if is_either_pressed('a', :right) { app.play(:admit) }
   if is_either_pressed('h', :char(' ')) { app.play(:hold) }
   if is_either_pressed('d', :down) { app.play(:detour) }
   if is_either_pressed('u', :left) { app.undo() }
   if ui.is_pressed(:char('r')) { app.restart() }
+  if ui.is_pressed(:char('s')) { app.demo = Demo.new(app.level) }
   if ui.is_pressed(:char('n')) { app.change_level(1) }
   if ui.is_pressed(:char('p')) { app.change_level(-1) }
   if app.game.phase() is :clearing and ui.every("roll", rolling_beat) { app.play(:hold) }
+}
+
+fn handle_demo(edit app: App) {
+  if edit app.demo is some(watched) {
+    if ui.is_pressed(:char(' ')) { watched.is_paused = not watched.is_paused }
+    pace = if watched.game.phase() is :open { demo_beat } else { rolling_beat }
+    is_running = not watched.is_paused and not watched.game.is_over()
+    if is_running and ui.every("demo", pace) { watched.step() }
+  }
+
+  if is_either_pressed('s', :escape) { app.demo = none }
 }
 
 // Returns the scale of the curves and the gap between the parts of the board: the largest that fit.
@@ -59,7 +74,16 @@ fn spacing(gauges: Size, rows: Size) -> (Size, Size) {
 }
 
 fn board(app: App, rows: Size) {
-  game = app.game
+  if app.demo is some(watched) {
+    game_panels(app, watched.game, status.demo_line(watched), rows)
+    key_line(demo_keys)
+  } else {
+    game_panels(app, app.game, status.line(app.level, app.game), rows)
+    key_line(if app.game.is_over() { ended_keys } else { playing_keys })
+  }
+}
+
+fn game_panels(app: App, game: Game, message: Run, rows: Size) {
   gauges = game.shift.bridge.gauges.size
   (scale, gap) = spacing(gauges, rows)
   ui.column(gap: gap, () => {
@@ -74,10 +98,8 @@ fn board(app: App, rows: Size) {
       height: :fixed(forecast.height(gauges)),
       (edit frame) => forecast.draw(edit frame, game),
     )
-    ui.styled_text([Run { text: " " }, status.line(app.level, game)], wraps: false)
+    ui.styled_text([Run { text: " " }, message], wraps: false)
   })
-
-  key_line(if game.is_over() { ended_keys } else { playing_keys })
 }
 
 fn draw_header(edit frame: Frame, app: App, game: Game) {

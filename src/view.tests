@@ -131,3 +131,19 @@ test "any keys leave a whole screen, at any size" (choices: List<u8>, wider: u8,
     expect player.wait(1, rolling_beat).contains("q quit")
   }
 }
+
+test "s plays the safe sequence, and leaves the player's game and best score alone" {
+  var player = Player.new()
+  before = player.press("ah")
+  expect player.press("s").contains("next it will admit")
+  expect player.wait(30, demo_beat).contains("it scored 17")
+  expect player.press("ads") == before
+}
+
+test "Space pauses the safe sequence" {
+  var player = Player.new()
+  paused = player.press("s ")
+  expect player.wait(3, demo_beat) == paused
+  _ = player.press(" ")
+  expect player.wait(1, demo_beat).contains("next it will hold")
+}
