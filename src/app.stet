@@ -12,6 +12,7 @@ pub type App {
   pub readonly level: Level,
   pub readonly game: Game,
   pub demo: Demo? = none,
+  pub shows_help: Bool = false,
   past: List<Game> = [],
   best_scores: Map<LevelNumber, Int> = Map(),
 }

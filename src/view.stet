@@ -6,6 +6,7 @@ import ./curves
 import ./demo { Demo }
 import ./forecast
 import ./game { Game }
+import ./help
 import ./layout { screen_columns, screen_rows }
 import ./scene
 import ./status
@@ -14,8 +15,10 @@ import ./status
 const rolling_beat = 160ms
 const demo_beat = 600ms
 
-const playing_keys = "a admit, h hold, d detour, u undo, r retry, s solve, n/p level, q quit"
-const ended_keys = "n next level, u undo, r retry, s solve, p previous, q quit"
+const playing_keys =
+  "a admit, h hold, d detour, u undo, r retry, s solve, n/p level, ? help, q quit"
+
+const ended_keys = "n next level, u undo, r retry, s solve, p previous, ? help, q quit"
 const demo_keys = "Space pause or resume, s back to your game, q quit"
 
 // This runs again after every key or timer, so the state changes only inside a handler.
@@ -23,6 +26,8 @@ pub fn show(edit app: App) {
   ui.with_size((columns, rows) => {
     if columns < screen_columns or rows < screen_rows {
       ui.text("Make the terminal at least {screen_columns} by {screen_rows}, or press q to quit.")
+    } else if app.shows_help {
+      help_dialog(edit app)
     } else {
       ui.row(() => {
         ui.spacer()
@@ -41,6 +46,16 @@ fn is_either_pressed(letter: Char, other: Key) -> Bool {
   ui.is_pressed(:char(letter)) or ui.is_pressed(other)
 }
 
+fn help_dialog(edit app: App) {
+  ui.dialog("help", "Wave Them onto the Bridge", width: :fixed(76), gap: 1, () => {
+    help.show()
+    if is_either_pressed(' ', :enter) or is_either_pressed('?', :escape) { app.shows_help = false }
+
+    // A dialog takes every key.
+    if ui.is_pressed(:char('q')) { ui.quit() }
+  })
+}
+
 fn handle_play(edit app: App) {
   if is_either_pressed('a', :right) { app.play(:admit) }
   if is_either_pressed('h', :char(' ')) { app.play(:hold) }
@@ -48,6 +63,7 @@ fn handle_play(edit app: App) {
   if is_either_pressed('u', :left) { app.undo() }
   if ui.is_pressed(:char('r')) { app.restart() }
   if ui.is_pressed(:char('s')) { app.demo = Demo.new(app.level) }
+  if ui.is_pressed(:char('?')) { app.shows_help = true }
   if ui.is_pressed(:char('n')) { app.change_level(1) }
   if ui.is_pressed(:char('p')) { app.change_level(-1) }
   if app.game.phase() is :clearing and ui.every("roll", rolling_beat) { app.play(:hold) }

@@ -147,3 +147,16 @@ test "Space pauses the safe sequence" {
   _ = player.press(" ")
   expect player.wait(1, demo_beat).contains("next it will hold")
 }
+
+test "the help fits the screen, and the game waits behind it" {
+  var player = Player.new()
+  before = player.press("a")
+  expect player.press("?ahd").contains("Press Enter to play")
+  expect player.press(each("\r", " ", "?")) == before
+}
+
+test "q quits from every screen" {
+  var player = Player.new()
+  _ = player.press(each("q", "?q", "sq", "aaahq"))
+  expect player.session.has_quit()
+}

@@ -1,6 +1,6 @@
 // Types into the built program, PROGRAM, on a terminal of its own, and checks what it draws.
 //
-// Keep this to starting, a key or two and quitting. Test whole screens with a ui.Session.
+// Keep this to starting, one level and quitting. Test whole screens with a ui.Session.
 import exec
 import net
 import settings
@@ -28,9 +28,11 @@ fn main() {
   :started(child) = exec.start(program, options) else panic("it didn't start")
   terminal = Exec.stream(child, :input) else panic("it has no terminal")
   var screen = tui.Pane.new(80, 24, 0)
-  wait_for(terminal, edit screen, "Gate closes in 17")
-  terminal.add("a".bytes)
+  wait_for(terminal, edit screen, "Press Enter to play")
+  terminal.add("\ra".bytes)
   wait_for(terminal, edit screen, "Gate closes in 16")
+  terminal.add("hhhaahhhaa".bytes)
+  wait_for(terminal, edit screen, "Shift over: 17t delivered")
   terminal.add("q".bytes)
 
   // Read to the end, since it can't end while the terminal's buffer is full.
