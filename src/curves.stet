@@ -1,8 +1,9 @@
 // Draws each gauge: a meter, and its influence line under the cells of the deck.
 import extra/tui { Color, Frame, Style }
-import ./bridge { Gauge, Truck }
+import ./bridge { Gauge }
 import ./game { Game }
 import ./layout { cell_columns, cell_middle, cell_start, deck_start }
+import ./scene
 
 // A curve has two rows above its axis and one below, times its scale.
 pub const rows_per_scale = 3
@@ -73,14 +74,12 @@ fn draw_terms(edit frame: Frame, game: Game, gauge: Gauge, scale: Size) {
   trucks = game.on_deck()
   for cell, influence in gauge.line {
     row = if influence > 0 { 2 * scale } else { 2 * scale - 1 }
-    (text, style) = term(trucks.first_where(truck => truck.cell(game.beat) == cell), influence)
-    frame.put(cell_middle(cell) - text.char_count() / 2, row, text, style)
-  }
-}
-
-fn term(truck: read Truck?, influence: Int) -> (Text, Style) {
-  match truck {
-    some(standing) => ("{standing.weight}×{influence}", Style { bold: true, underline: true })
-    none => ("{influence}", Style { dim: true })
+    if trucks.first_where(truck => truck.cell(game.beat) == cell) is some(standing) {
+      color = scene.truck_color(standing.weight, game.shift.bridge)
+      product = "{standing.weight * influence}".pad_start(2).pad_end(3)
+      frame.put(cell_start(cell), row, product, Style { color, reverse: true, bold: true })
+    } else {
+      frame.put(cell_start(cell), row, "{influence}".pad_start(2), Style { dim: true })
+    }
   }
 }

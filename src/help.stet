@@ -14,7 +14,7 @@ pub fn show() {
   })
 
   ui.text(
-    "Every decision moves each truck one cell. A gauge reads the sum of each truck's weight times the number on its curve below that truck. A hill strains it and a dip relieves it. If it passes its limit, your shift ends."
+    "Every decision moves each truck one cell. A gauge adds up the boxes on its curve: each is a truck's weight times the curve's number there. A hill strains it and a dip relieves it. Past its limit, your shift ends."
   )
   ui.text(
     "Purple trucks are too heavy to cross alone. While one is on a hill, keep a companion in the dip."

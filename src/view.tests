@@ -70,7 +70,7 @@ test "a small terminal says what it needs, and takes no moves unseen" {
 
 test "a gauge shows its reading, and the product that each truck adds" {
   screen = screen_after("ahhhhhha")
-  expect screen.contains("4×2  4   6   8   6   4   2") and screen.contains("3×-2 -3  -4")
+  expect screen.contains(" 8   4   6   8   6   4   2") and screen.contains("-6  -3  -4")
   expect screen.contains("  2 limit 40")
 }
 
