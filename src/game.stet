@@ -68,6 +68,14 @@ pub fn Game.phase(self) -> Phase {
 pub fn Game.is_over(self) -> Bool { @phase() is :finished | :overloaded }
 
 pub fn Game.allows(self, move: Move) -> Bool {
+  // A safe game is never cut short: the player can decide while there's time and a truck, and the
+  // trucks on the deck always get to roll off it.
+  claim result
+    == (within_limits(@shift.bridge, @admitted, @beat)
+      and ((@beat < @shift.beats and @waiting.size > 0)
+        or (move is :hold
+          and any truck in @admitted { @beat < truck.entered + @shift.bridge.length })))
+
   match @phase() {
     :open => true
     :clearing => move is :hold
