@@ -17,3 +17,16 @@
 4. My shift ends the moment that a gauge passes its limit, and never for a reading within it.
 5. I score for all the freight that got across before then, and for nothing after.
 6. Every level can be won: it has a safe sequence that earns its target score.
+
+## Other rules
+- A level's target is its known sequence's score, and the gate stays open for a few beats longer than
+  that sequence takes. Some targets can be beaten.
+- There's a star for each third of the target, even after an overload. No level is locked.
+- Once the gate has closed or the line is empty, the trucks on the deck roll on by themselves. They
+  can still overload a gauge, and they still score.
+- Undo is free, and goes back to before the last decision, even after the shift has ended.
+- Best scores last until the program ends. Nothing is saved.
+- The preview goes on past an overload, though the game wouldn't, to show how much relief is needed.
+- Influence lines have a continuous beam's shape, with about twice its relief.
+- The help is shown at the start, unless the game starts at a later level.
+- In a terminal that's too small, the game waits, and takes no moves.
