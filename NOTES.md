@@ -20,7 +20,7 @@
 
 ## Other rules
 - A level's target is its known sequence's score, and the gate stays open for a few beats longer than
-  that sequence takes. Some targets can be beaten.
+  that sequence takes. A target isn't necessarily the best possible score.
 - There's a star for each third of the target, even after an overload. No level is locked.
 - Once the gate has closed or the line is empty, the trucks on the deck roll on by themselves. They
   can still overload a gauge, and they still score.
