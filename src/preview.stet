@@ -1,5 +1,5 @@
 // What the gauges will read after a move, if nothing else enters.
-import ./bridge { Gauge, exact_reading }
+import ./bridge { Gauge, exact_reading, within_limits }
 import ./game { Game, Move }
 
 // Returns the reading at each of the next beats, or none if the move isn't allowed. There's one for
@@ -9,6 +9,15 @@ import ./game { Game, Move }
 pub fn readings(game: Game, move: Move, gauge: Gauge) -> List<Int>? {
   claim (result is not none) == game.allows(move)
   claim if result is some(ahead) { ahead.size == game.shift.bridge.length }
+
+  // Every reading is exact, even at a beat that the game wouldn't reach.
+  claim if result is some(ahead) {
+    every holds, reading in ahead {
+      reading
+        == exact_reading(gauge, game.admitted, game.beat + 1 + holds)
+          + if move is :admit { game.waiting[0] * (gauge.line.get(holds) else 0) } else { 0 }
+    }
+  }
 
   var next = copy game
   if not next.play(move) { return none }

@@ -2,9 +2,10 @@ import ./bridge { Bridge, Weight }
 import ./game { Shift }
 
 const gauge_a = Gauge { name: "A", cell: 1, line: [4, 8, -4, -2], limit: 40 }
+const gauge_b = Gauge { name: "B", cell: 2, line: [-2, -4, 8, 4], limit: 40 }
 
-fn after(queue: [Weight], moves: [Move]) -> Game {
-  two_spans = Bridge { spans: [2, 2], length: 4, gauges: [gauge_a] }
+fn after(queue: [Weight], moves: [Move], gauges: [Gauge] = [gauge_a]) -> Game {
+  two_spans = Bridge { spans: [2, 2], length: 4, gauges }
   var game = Game.new(Shift { bridge: two_spans, queue, beats: 10 })
   for move in moves { _ = game.play(move) }
   game
@@ -19,6 +20,11 @@ test "it shows the trucks on the deck, with or without the one at the gate" {
 
 test "it goes on past an overload" {
   expect readings(after([7], []), :admit, gauge_a) == [28, 56, -28, -14]
+}
+
+test "it goes on past an overload of another gauge" {
+  game = after([7], [], [gauge_a, gauge_b])
+  expect readings(game, :admit, gauge_b) == [-14, -28, 56, 28]
 }
 
 test "there's no preview of admitting a truck when none is waiting" {
