@@ -29,11 +29,53 @@ pub data Danger { gauge: Size, beats: Size }
 
 // Returns the first overload that's coming, if the player only holds.
 pub fn first_danger(game: Game) -> Danger? {
+  // There's no false alarm, and no gauge is passed sooner than the warning says.
+  claim if result is some(danger) {
+    gauges = game.shift.bridge.gauges
+    danger.beats > 0
+      and danger.gauge < gauges.size
+      and exact_reading(gauges[danger.gauge], game.admitted, game.beat + danger.beats)
+        > gauges[danger.gauge].limit
+  }
+
+  claim if result is some(danger) {
+    every beat in game.beat..game.beat + danger.beats {
+      within_limits(game.shift.bridge, game.admitted, beat)
+    }
+  }
+
+  // If there's no warning, the player can hold for any number of beats.
+  claim if result is none and game.allows(:hold) {
+    every beat: Int {
+      if beat >= game.beat { within_limits(game.shift.bridge, game.admitted, beat) }
+    }
+  }
+
   var dangers = List<Danger>()
   for index, gauge in game.shift.bridge.gauges {
+    invariant every earlier in 0..index {
+      every beat in game.beat + 1..game.beat + 1 + game.shift.bridge.length {
+        exact_reading(game.shift.bridge.gauges[earlier], game.admitted, beat)
+            <= game.shift.bridge.gauges[earlier].limit
+          or any danger in dangers { game.beat + danger.beats <= beat }
+      }
+    }
+
     ahead = try readings(game, :hold, gauge)
+    prove every beat in game.beat + 1..game.beat + 1 + ahead.size {
+      ahead[beat - game.beat - 1] == exact_reading(gauge, game.admitted, beat)
+    }
+
     if ahead.find_where(reading => gauge.is_passed_by(reading)) is some(holds) {
       dangers.push(Danger { gauge: index, beats: holds + 1 })
+    }
+  }
+
+  prove every gauge in game.shift.bridge.gauges {
+    every beat: Int {
+      if beat > game.beat + game.shift.bridge.length {
+        exact_reading(gauge, game.admitted, beat) == 0
+      }
     }
   }
 

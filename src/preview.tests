@@ -39,3 +39,12 @@ test "it finds the overload that holding leads to" {
   expect first_danger(after([7, 1], [:admit])) == Danger { gauge: 0, beats: 1 }
   expect first_danger(after([5, 1], [:admit])) is none
 }
+
+test "it finds the soonest overload, whichever gauge is listed first" {
+  expect first_danger(after([7], [:admit], [gauge_a, gauge_b])) == Danger { gauge: 0, beats: 1 }
+  expect first_danger(after([7], [:admit], [gauge_b, gauge_a])) == Danger { gauge: 1, beats: 1 }
+}
+
+test "of two gauges that will be passed on the same beat, it finds the first" {
+  expect first_danger(after([7], [:admit], [gauge_b, gauge_b])) == Danger { gauge: 0, beats: 2 }
+}
