@@ -29,7 +29,12 @@ pub type Game {
   // A game never goes on past a beat at which a gauge was over its limit.
   claim every earlier in 0..@beat { within_limits(@shift.bridge, @admitted, earlier) }
 
-pub fn Game.new(take shift: Shift) -> Game { Game { waiting: shift.queue, shift } }
+pub fn Game.new(take shift: Shift) -> Game {
+  claim identical(result.shift, old shift) and result.beat == 0
+  claim result.waiting == (old shift).queue and result.admitted == [] and result.detoured == []
+
+  Game { waiting: shift.queue, shift }
+}
 
 pub fn Game.reading(self, gauge: Gauge) -> Int {
   claim result == exact_reading(gauge, @admitted, @beat)
@@ -39,9 +44,20 @@ pub fn Game.reading(self, gauge: Gauge) -> Int {
 
 fn Game.is_across(self, truck: Truck) -> Bool { truck.cell(@beat) >= @shift.bridge.length }
 
-pub fn Game.on_deck(self) -> List<Truck> { @admitted.filter(truck => not @is_across(truck)) }
+pub fn Game.on_deck(self) -> List<Truck> {
+  claim result == @admitted.filter(truck => 0 <= @beat - truck.entered < @shift.bridge.length)
+
+  // No gauge counts a truck that's left out.
+  claim every gauge in @shift.bridge.gauges {
+    exact_reading(gauge, result, @beat) == exact_reading(gauge, @admitted, @beat)
+  }
+
+  @admitted.filter(truck => not @is_across(truck))
+}
 
 pub fn Game.delivered(self) -> Int {
+  claim result == freight_across(self)
+
   @admitted.sum(truck => if @is_across(truck) { truck.weight } else { 0 })
 }
 
@@ -59,13 +75,25 @@ spec fn freight_across(game: Game) -> Int {
 
 pub fn Game.phase(self) -> Phase {
   claim (result is :overloaded) == not within_limits(@shift.bridge, @admitted, @beat)
+  claim if result is not :overloaded {
+    (result is :open) == (@beat < @shift.beats and @waiting.size > 0)
+  }
+
+  claim if result is :clearing | :finished {
+    (result is :finished)
+      == every truck in @admitted { truck.entered + @shift.bridge.length <= @beat }
+  }
 
   if @shift.bridge.is_overloaded(@admitted, @beat) { return :overloaded }
   if @beat < @shift.beats and not @waiting.is_empty() { return :open }
   if @admitted.all(truck => @is_across(truck)) { :finished } else { :clearing }
 }
 
-pub fn Game.is_over(self) -> Bool { @phase() is :finished | :overloaded }
+pub fn Game.is_over(self) -> Bool {
+  claim result == not @allows(:hold)
+
+  @phase() is :finished | :overloaded
+}
 
 pub fn Game.allows(self, move: Move) -> Bool {
   // A safe game is never cut short: the player can decide while there's time and a truck, and the
