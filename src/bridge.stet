@@ -51,8 +51,16 @@ pub spec fn within_limits(bridge: Bridge, trucks: [Truck], beat: Int) -> Bool {
 
 // Returns whether these trucks all get across, if no others enter.
 pub fn Bridge.carries(self, trucks: [Truck]) -> Bool {
-  for truck in trucks {
+  claim result == every beat: Int { within_limits(self, trucks, beat) }
+
+  for at, truck in trucks {
+    invariant every earlier in trucks[..at] {
+      every beat in earlier.entered..earlier.entered + @length { within_limits(self, trucks, beat) }
+    }
+
     for beat in truck.entered..=truck.entered + @length {
+      invariant every before in truck.entered..beat { within_limits(self, trucks, before) }
+
       if @is_overloaded(trucks, beat) { return false }
     }
   }

@@ -27,6 +27,11 @@ pub fn draw(edit frame: Frame, game: Game) {
 }
 
 pub fn truck_color(weight: Weight, crossing: Bridge) -> Color {
+  // A truck is purple just if there's a cell where it would pass a limit by itself.
+  claim (result is :magenta) == any gauge in crossing.gauges {
+    any influence in gauge.line { weight * influence > gauge.limit }
+  }
+
   if crossing.carries([Truck { weight, entered: 0 }]) { :yellow } else { :magenta }
 }
 
