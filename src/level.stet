@@ -1,6 +1,7 @@
 // A level is built around a safe sequence, which gives it its queue, its time and its target.
 import ./bridge { Bridge, Weight }
 import ./game { Game, Move, Shift }
+import ./sequence
 
 // One beat of a sequence.
 pub type Step = admit(Weight) | hold | detour(Weight)
@@ -13,18 +14,45 @@ pub type Level {
   pub readonly target: Int,
 }
   // Every level can be won.
-  claim safe_score(@shift, @solution) == @target and @target > 0
+  claim sequence.is_safe(@shift, @solution)
+  claim sequence.points(@shift, @solution) == @target and @target > 0
 
 // Plays the moves and lets the deck clear. Returns none if a move is refused, a gauge passes its
 // limit or there are still decisions to make.
 pub fn safe_score(shift: Shift, moves: [Move]) -> Int? {
+  claim (result is not none) == sequence.is_safe(shift, moves)
+  claim if result is some(score) { score == sequence.points(shift, moves) }
+  claim terminates
+
   var game = Game.new(shift)
-  for move in moves {
+  for at, move in moves {
+    invariant game.beat == at and has_made(game, shift, moves[..at])
+    invariant every earlier in 0..at {
+      sequence.can_follow(shift, moves[..earlier], moves[earlier])
+    }
+
+    proof sequence.past_is_fixed(shift, moves, at, at)
     if not game.play(move) { return none }
   }
 
-  while game.phase() is :clearing { _ = game.play(:hold) }
+  while game.phase() is :clearing {
+    invariant game.beat >= moves.size and has_made(game, shift, moves)
+    invariant game.beat == moves.size or not sequence.gate_is_open(shift, moves)
+    decreases moves.size + shift.bridge.length - game.beat
+
+    _ = game.play(:hold)
+  }
+
   if game.phase() is :finished { game.score() } else { none }
+}
+
+// The game has had these moves, and then perhaps some holds.
+spec fn has_made(game: Game, shift: Shift, moves: [Move]) -> Bool {
+  identical(game.shift, shift)
+    and game.admitted == sequence.timetable(shift, moves)
+    and sequence.trucks_taken(moves) <= shift.queue.size
+    and game.waiting == shift.queue[sequence.trucks_taken(moves)..]
+    and game.detoured.size == moves.count_of(:detour)
 }
 
 // Returns none unless the sequence is safe and earns something. The gate stays open for

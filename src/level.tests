@@ -27,6 +27,18 @@ test "moves that stop early or go on too long have no safe score" {
   expect safe_score(level.shift, [:admit, :admit, :admit]) is none
 }
 
+test "a safe sequence may hold while its last truck is on the deck, but no longer" {
+  level = level_around("2") else panic("it was refused")
+  expect safe_score(level.shift, [:admit, :hold, :hold, :hold, :hold]) == 2
+  expect safe_score(level.shift, [:admit, :hold, :hold, :hold, :hold, :hold]) is none
+}
+
+test "moves that run the gate's time out are safe, and score nothing for the trucks left in line" {
+  level = level_around("2 6") else panic("it was refused")
+  expect safe_score(level.shift, [:hold, :hold, :hold, :admit]) == 2
+  expect safe_score(level.shift, [:hold, :hold, :hold, :admit, :admit]) is none
+}
+
 test "there's a star for each third of the target" {
   level = level_around("2 6 . . 1") else panic("it was refused")
   expect [-3, 2, 3, 5, 6, 8, 9, 20].map(score => level.stars(score)) == [0, 0, 1, 1, 2, 2, 3, 3]
