@@ -47,7 +47,7 @@ pub fn safe_score(shift: Shift, moves: [Move]) -> Int? {
 }
 
 // The game has had these moves, and then perhaps some holds.
-spec fn has_made(game: Game, shift: Shift, moves: [Move]) -> Bool {
+pub spec fn has_made(game: Game, shift: Shift, moves: [Move]) -> Bool {
   identical(game.shift, shift)
     and game.admitted == sequence.timetable(shift, moves)
     and sequence.trucks_taken(moves) <= shift.queue.size

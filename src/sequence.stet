@@ -18,6 +18,8 @@ pub spec fn points(shift: Shift, moves: [Move]) -> Int {
 
 // The trucks that the moves admit. One that's admitted by the nth move enters at beat n.
 pub spec fn timetable(shift: Shift, moves: [Move]) -> [Truck] {
+  claim every truck in result { truck.entered <= moves.size }
+
   last = moves.last() else return []
   before = moves[..moves.size - 1]
   if last is :admit
