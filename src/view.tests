@@ -1,28 +1,4 @@
-// A Session runs the view with no terminal.
-
-type Player { app: App, session: ui.Session }
-
-fn Player.new(size: (Int, Int) = (80, 24)) -> Player {
-  Player { app: App.new(1), session: ui.Session.new(size) }
-}
-
-fn Player.screen(edit self) -> Text {
-  @session.render((edit provider) => with ui.View = edit provider { show(edit @app) }).text()
-}
-
-fn Player.press(edit self, keys: Str) -> Text {
-  @session.send_keys(keys)
-  @screen()
-}
-
-fn Player.wait(edit self, beats: Size, beat: Duration) -> Text {
-  for _ in 0..beats {
-    @session.advance(beat)
-    _ = @screen()
-  }
-
-  @screen()
-}
+import ./player { Player }
 
 fn screen_after(keys: Str) -> Text {
   var player = Player.new()

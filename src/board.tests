@@ -1,0 +1,59 @@
+// Reads each part of the board back from an 80-column screen, and compares it with the model.
+import extra/tui { Color }
+import ./model { Model }
+import ./player { Grid }
+
+const letters: [Str; 3] = ["A", "B", "C"]
+
+// The first of a cell's four columns, which is the same in every part of the board.
+fn column_of(cell: Int) -> Int { 16 + 4 * cell }
+
+pub fn expect_board(grid: Grid, model: Model) {
+  expect_header(grid, model)
+  expect_scene(grid, model)
+}
+
+fn expect_header(grid: Grid, model: Model) {
+  gate = if model.is_open() { "Gate closes in {model.beats_left}" } else { "Gate closed" }
+  expect grid.text(0).contains(": {model.level.title} ")
+  expect grid.text(0).ends_with(" Score {model.score()} of {model.level.target}   {gate}")
+}
+
+fn color_of(model: Model, weight: Int) -> Color {
+  if model.is_too_heavy(weight) { :magenta } else { :yellow }
+}
+
+fn expect_truck(grid: Grid, model: Model, row: Int, column: Int, weight: Int) {
+  expect grid.text(row, column, 4) == if weight > 0 { "{weight}t▙" } else { "" }
+  if weight > 0 {
+    expect grid.style(row, column).color == color_of(model, weight)
+  }
+}
+
+fn expect_scene(grid: Grid, model: Model) {
+  deck_row = grid.find_row("▀▀▀") else panic("there's no deck")
+  (line_row, truck_row) = (deck_row - 3, deck_row - 2)
+  for cell, weight in model.deck {
+    expect_truck(grid, model, truck_row, column_of(cell), weight)
+  }
+
+  past_deck = column_of(model.deck.size)
+  expect grid.text(truck_row, past_deck, 80 - past_deck) == ""
+
+  expect grid.text(truck_row, 14, 1) == if model.is_open() { "●" } else { "×" }
+  for place in 0..3 {
+    expect_truck(grid, model, truck_row, 10 - 4 * place, model.line.get(place) else 0)
+  }
+
+  expect grid.text(line_row, 16, 64) == model.line.map(weight => "{weight}t").join(" ")
+  for place, weight in model.line {
+    expect grid.style(line_row, 16 + 3 * place).color == color_of(model, weight)
+  }
+
+  // The deck breaks at each gauge that's over its limit, and at no other.
+  for index, gauge in model.gauges() {
+    column = column_of(gauge.cell) + 1
+    expect grid.text(deck_row, column, 1) == letters[index]
+    expect (grid.style(deck_row, column).color is :red) == (model.reading(gauge) > gauge.limit)
+  }
+}

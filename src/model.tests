@@ -1,0 +1,60 @@
+// A plain model of a shift, written from NOTES.md. It keeps a weight for each cell and shifts them
+// along, and it calls none of the game's code.
+import ./bridge { Gauge }
+import ./game { Move }
+import ./level { Level }
+
+// An empty cell of the `deck` has a weight of 0.
+pub data Model {
+  level: Level,
+  deck: List<Int>,
+  line: List<Int>,
+  beats_left: Int,
+  delivered: Int = 0,
+  detours: Int = 0,
+}
+
+pub fn Model.new(level: Level) -> Model {
+  Model {
+    level,
+    deck: List.filled(level.shift.bridge.length, 0),
+    line: level.shift.queue.map(weight => Int(weight)),
+    beats_left: level.shift.beats,
+  }
+}
+
+pub fn Model.gauges(self) -> [Gauge] { @level.shift.bridge.gauges }
+
+pub fn Model.reading(self, gauge: Gauge) -> Int {
+  var total = 0
+  for cell, weight in @deck { total += weight * gauge.line[cell] }
+  total
+}
+
+// Returns the index of the first gauge that's over its limit.
+pub fn Model.passed_gauge(self) -> Int? {
+  @gauges().find_where(gauge => @reading(gauge) > gauge.limit)
+}
+
+pub fn Model.is_too_heavy(self, weight: Int) -> Bool {
+  @gauges().any(gauge => gauge.line.any(influence => weight * influence > gauge.limit))
+}
+
+pub fn Model.score(self) -> Int { @delivered - 3 * @detours }
+
+pub fn Model.is_open(self) -> Bool {
+  @passed_gauge() is none and @beats_left > 0 and not @line.is_empty()
+}
+
+pub fn Model.allows(self, move: Move) -> Bool {
+  @is_open() or (move is :hold and @passed_gauge() is none and @deck.any(weight => weight > 0))
+}
+
+// Takes a beat, whether or not the rules allow it.
+pub fn Model.advance(edit self, move: Move) {
+  weight = if move is :hold { 0 } else { @line.remove(0) }
+  @deck.insert(0, if move is :admit { weight } else { 0 })
+  @delivered += @deck.remove(@deck.size - 1)
+  @beats_left -= 1
+  if move is :detour { @detours += 1 }
+}

@@ -1,0 +1,70 @@
+// Plays the game with no terminal, and reads its screen back.
+import extra/term_ui as ui
+import extra/tui { Frame, Style }
+import ./app { App }
+import ./campaign { LevelNumber }
+import ./view
+
+pub data Player { app: App, session: ui.Session }
+
+pub fn Player.new(size: (Int, Int) = (80, 24), level: LevelNumber = 1) -> Player {
+  Player { app: App.new(level), session: ui.Session.new(size) }
+}
+
+fn Player.frame(edit self) -> Frame {
+  @session.render((edit provider) => with ui.View = edit provider { view.show(edit @app) })
+}
+
+pub fn Player.screen(edit self) -> Text { @frame().text() }
+
+pub fn Player.press(edit self, keys: Str) -> Text {
+  @session.send_keys(keys)
+  @screen()
+}
+
+pub fn Player.wait(edit self, beats: Size, beat: Duration) -> Text {
+  for _ in 0..beats {
+    @session.advance(beat)
+    _ = @screen()
+  }
+
+  @screen()
+}
+
+pub data Spot { symbol: Char, style: Style }
+
+// The screen's characters, by row and then by column.
+pub data Grid { rows: List<List<Spot>> }
+
+pub fn Player.grid(edit self) -> Grid {
+  frame = @frame()
+  var rows = List<List<Spot>>()
+  for runs in frame.runs() {
+    var row = List<Spot>()
+    for run in runs {
+      for symbol in run.text.chars { row.push(Spot { symbol, style: run.style }) }
+    }
+
+    row.grow_to(frame.columns, Spot { symbol: ' ', style: Style {} })
+    rows.push(row)
+  }
+
+  Grid { rows }
+}
+
+// Returns the text in these columns of a row, without the spaces around it.
+pub fn Grid.text(self, row: Int, column: Int = 0, width: Int = 80) -> Text {
+  var text = ""
+  for spot in @rows[row][column..column + width] { text.push_char(spot.symbol) }
+  Text(text.trim())
+}
+
+pub fn Grid.style(self, row: Int, column: Int) -> Style { @rows[row][column].style }
+
+pub fn Grid.find_row(self, text: Str) -> Int? {
+  for row in 0..@rows.size {
+    if @text(row).contains(text) { return row }
+  }
+
+  none
+}
