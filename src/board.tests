@@ -1,5 +1,6 @@
 // Reads each part of the board back from an 80-column screen, and compares it with the model.
 import extra/tui { Color }
+import ./bridge { Gauge }
 import ./model { Model }
 import ./player { Grid }
 
@@ -11,6 +12,12 @@ fn column_of(cell: Int) -> Int { 16 + 4 * cell }
 pub fn expect_board(grid: Grid, model: Model) {
   expect_header(grid, model)
   expect_scene(grid, model)
+  for index, gauge in model.gauges() {
+    title_row = grid.find_row("{letters[index]}  {gauge.name}") else panic("a gauge has no title")
+    expect_meter(grid, model, gauge, title_row + 1)
+    expect_curve(grid, gauge, title_row + 2)
+    expect_boxes(grid, model, gauge, title_row + 2)
+  }
 }
 
 fn expect_header(grid: Grid, model: Model) {
@@ -55,5 +62,56 @@ fn expect_scene(grid: Grid, model: Model) {
     column = column_of(gauge.cell) + 1
     expect grid.text(deck_row, column, 1) == letters[index]
     expect (grid.style(deck_row, column).color is :red) == (model.reading(gauge) > gauge.limit)
+  }
+}
+
+fn expect_meter(grid: Grid, model: Model, gauge: Gauge, row: Int) {
+  reading = model.reading(gauge)
+  expect grid.text(row, 0, 16) == "{reading} limit {gauge.limit}"
+  expect (grid.style(row, 3).color is :red) == (reading > gauge.limit)
+  filled = (12 * reading / gauge.limit).clamp(0, 12)
+  expect grid.text(row + 1, 0, 16) == "━".repeat(filled) + "─".repeat(12 - filled)
+}
+
+const blocks = " ▁▂▃▄▅▆▇█".char_list()
+
+// Returns how far a curve reaches above its axis in this column, in eighths of a row. A dip is
+// negative, and is drawn by inverting blocks. `axis` is the first row below the axis.
+fn height_at(grid: Grid, axis: Int, column: Int) -> Int {
+  var height = 0
+  for row in reverse 0..axis {
+    spot = grid.rows[row][column]
+    if spot.style.color is not :red { break }
+    height += blocks.find(spot.symbol) else 0
+  }
+
+  for row in axis..grid.rows.size {
+    spot = grid.rows[row][column]
+    if spot.style.color is not :cyan or not spot.style.reverse { break }
+    height -= 8 - (blocks.find(spot.symbol) else 8)
+  }
+
+  height
+}
+
+// A unit of influence is a quarter of a row, or half of one where there's room.
+fn expect_curve(grid: Grid, gauge: Gauge, axis: Int) {
+  heights = List.filled_by(gauge.line.size, cell => height_at(grid, axis, column_of(cell) + 1))
+  expect [2, 4].any(eighths => heights == gauge.line.map(influence => eighths * influence))
+}
+
+// A cell with a truck has a box with what the truck adds, and any other shows its influence.
+fn expect_boxes(grid: Grid, model: Model, gauge: Gauge, axis: Int) {
+  for cell, weight in model.deck {
+    influence = gauge.line[cell]
+    (row, column) = (if influence > 0 { axis } else { axis - 1 }, column_of(cell))
+    style = grid.style(row, column + 1)
+    expect style.reverse == (weight > 0)
+    if weight > 0 {
+      expect grid.text(row, column, 3) == "{weight * influence}"
+      expect style.color == color_of(model, weight)
+    } else {
+      expect grid.text(row, column, 2) == "{influence}"
+    }
   }
 }
