@@ -1,6 +1,7 @@
 // Reads each part of the board back from an 80-column screen, and compares it with the model.
 import extra/tui { Color }
 import ./bridge { Gauge }
+import ./game { Move }
 import ./model { Model }
 import ./player { Grid }
 
@@ -18,6 +19,8 @@ pub fn expect_board(grid: Grid, model: Model) {
     expect_curve(grid, gauge, title_row + 2)
     expect_boxes(grid, model, gauge, title_row + 2)
   }
+
+  expect_preview(grid, model)
 }
 
 fn expect_header(grid: Grid, model: Model) {
@@ -114,4 +117,35 @@ fn expect_boxes(grid: Grid, model: Model, gauge: Gauge, axis: Int) {
       expect grid.text(row, column, 2) == "{influence}"
     }
   }
+}
+
+fn expect_preview(grid: Grid, model: Model) {
+  ruler = grid.find_row("Beats ahead")
+  expect (ruler is not none) == model.allows(:hold)
+  var row = ruler else return
+  for cell in 0..model.deck.size { expect number_under(grid, row, cell) == cell + 1 }
+
+  for move in [Move.admit, :hold] {
+    for index, gauge in model.gauges() {
+      row += 1
+      if not model.allows(move) {
+        expect grid.text(row) == ""
+        continue
+      }
+
+      expect grid.text(row, 0, 11) == if index == 0 { "If {move}" } else { "" }
+      expect grid.text(row, 11, 1) == letters[index]
+      for cell, later in model.ahead(move) {
+        reading = later.reading(gauge)
+        style = grid.style(row, column_of(cell) + 1)
+        expect number_under(grid, row, cell) == reading
+        expect style.reverse == (reading > gauge.limit) and style.reverse == (style.color is :red)
+      }
+    }
+  }
+}
+
+// A number of the preview ends under the middle of its cell.
+fn number_under(grid: Grid, row: Int, cell: Int) -> Int? {
+  grid.text(row, column_of(cell) - 2, 4).to_int()
 }

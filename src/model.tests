@@ -58,3 +58,15 @@ pub fn Model.advance(edit self, move: Move) {
   @beats_left -= 1
   if move is :detour { @detours += 1 }
 }
+
+// Returns the model at each beat of making this move and then holding, for as many beats as the
+// deck has cells. It doesn't stop at an overload.
+pub fn Model.ahead(self, move: Move) -> List<Model> {
+  var next = copy self, models = List<Model>()
+  for holds in 0..@deck.size {
+    next.advance(if holds == 0 { move } else { :hold })
+    models.push(next)
+  }
+
+  models
+}
