@@ -149,3 +149,39 @@ fn expect_preview(grid: Grid, model: Model) {
 fn number_under(grid: Grid, row: Int, cell: Int) -> Int? {
   grid.text(row, column_of(cell) - 2, 4).to_int()
 }
+
+// The status line is the last one above the keys.
+pub fn status_of(grid: Grid) -> Text {
+  keys_row = grid.find_row("q quit") else panic("there are no keys")
+  grid.text(keys_row - 1)
+}
+
+pub fn expect_status(grid: Grid, model: Model) { expect status_of(grid) == status_for(model) }
+
+fn status_for(model: Model) -> Text {
+  if model.is_open() { return warning_for(model) else model.level.tip }
+  if model.allows(:hold) { return "The last trucks are rolling across." }
+
+  earned = (3 * model.score() / model.level.target).clamp(0, 3)
+  stars = "★".repeat(earned) + "☆".repeat(3 - earned)
+  if model.passed_gauge() is some(index) {
+    gauge = model.gauges()[index]
+    strain = "Gauge {letters[index]} read {model.reading(gauge)}"
+    return "{stars} Overload! {strain}, over its limit of {gauge.limit}."
+  }
+
+  detoured = if model.detours > 0 { ", {model.detours} detoured" } else { "" }
+  left = if model.line.size > 0 { ", {model.line.size} left in line" } else { "" }
+  "{stars} Shift over: {model.delivered}t delivered{detoured}{left}."
+}
+
+fn warning_for(model: Model) -> Text? {
+  for holds, later in model.ahead(:hold) {
+    if later.passed_gauge() is some(index) {
+      when = if holds == 0 { "1 beat" } else { "{holds + 1} beats" }
+      return "Gauge {letters[index]} will pass its limit in {when} if nothing else enters!"
+    }
+  }
+
+  none
+}

@@ -1,5 +1,5 @@
 // Plays by the keys, and checks the whole board against the model at every beat.
-import ./board { expect_board }
+import ./board { expect_board, expect_status, status_of }
 import ./campaign { level_at }
 import ./game { Move }
 import ./model { Model }
@@ -8,16 +8,22 @@ import ./player { Player }
 // These are the lessons, which have every bridge, and the first round of made-up levels.
 const last_level = 12
 
+fn expect_screen(edit player: Player, model: Model) {
+  grid = player.grid()
+  expect_board(grid, model)
+  expect_status(grid, model)
+}
+
 // Makes the moves, and then holds until the shift is over.
 fn play_through(number: Int, moves: [Move], rows: Int = 24) -> Model {
   var player = Player.new((80, rows), number), model = Model.new(level_at(number))
-  expect_board(player.grid(), model)
+  expect_screen(edit player, model)
   var beat = 0
   while model.allows(:hold) {
     move = if model.is_open() { moves.get(beat) else :hold } else { :hold }
     player.session.send_keys(move.name[..1])
     model.advance(move)
-    expect_board(player.grid(), model)
+    expect_screen(edit player, model)
     beat += 1
   }
 
@@ -34,4 +40,39 @@ test "the board is right when trucks are admitted at a steady pace, whatever tha
   pace = each(1..=5)
   moves = List.filled_by(60, beat => if beat % pace == 0 { Move.admit } else { Move.hold })
   _ = play_through(each(1..=last_level), moves)
+}
+
+// Level 6 has three gauges.
+fn status_after(keys: Str) -> Text {
+  var player = Player.new(level: 6)
+  _ = player.press(keys)
+  status_of(player.grid())
+}
+
+test "the warning is of the soonest overload, of whichever gauge" {
+  // A, B and C would be passed in 1, 6 and 11 beats.
+  expect status_after("aa").starts_with("Gauge A will pass its limit in 1 beat ")
+
+  // B and C would be passed in 7 and 12 beats.
+  expect status_after("ahhha").starts_with("Gauge B will pass its limit in 7 beats ")
+
+  // A, B and C would be passed in 2, 7 and 1 beats.
+  expect status_after("ahdaahhhhhhhhda").starts_with("Gauge C will pass its limit in 1 beat ")
+}
+
+test "an overload names the gauge that was passed, with its own reading and limit" {
+  expect status_after("aaa").ends_with("Gauge A read 67, over its limit of 48.")
+  expect status_after("adaahhhhha").ends_with("Gauge B read 43, over its limit of 40.")
+  expect status_after("ahdaahhhhhhahdaa").ends_with("Gauge C read 51, over its limit of 48.")
+}
+
+test "an overload of two gauges at once names the first" {
+  // C reads 50, and is over its limit too.
+  expect status_after("adaahahhhhhhaaa").ends_with("Gauge A read 91, over its limit of 48.")
+}
+
+test "the board is right when the gate closes on a line of trucks" {
+  moves = [Move.detour] + List.filled(15, Move.hold) + [Move.admit]
+  ended = play_through(1, moves)
+  expect ended.score() == 1 and ended.line == [2, 5, 3]
 }
