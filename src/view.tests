@@ -1,3 +1,6 @@
+import ./board { expect_board, status_of }
+import ./campaign { level_at }
+import ./model { Model }
 import ./player { Player }
 
 fn screen_after(keys: Str) -> Text {
@@ -114,6 +117,28 @@ test "s plays the safe sequence, and leaves the player's game and best score alo
   expect player.press("s").contains("next it will admit")
   expect player.wait(30, demo_beat).contains("it scored 17")
   expect player.press("ads") == before
+}
+
+test "s plays the sequence of the level that the player is on, from its start to its target" {
+  number = each(2..=12)
+  level = level_at(number)
+  var player = Player.new(level: number - 1), model = Model.new(level)
+  _ = player.press("nds")
+  for move in level.solution {
+    expect_board(player.grid(), model)
+    expect status_of(player.grid()) == "The known safe sequence: next it will {move}."
+    _ = player.wait(1, demo_beat)
+    model.advance(move)
+  }
+
+  while model.allows(:hold) {
+    expect_board(player.grid(), model)
+    _ = player.wait(1, rolling_beat)
+    model.advance(:hold)
+  }
+
+  expect status_of(player.grid()) == "The known safe sequence: it scored {level.target}."
+  expect player.app.best_score() is none
 }
 
 test "Space pauses the safe sequence" {
