@@ -76,3 +76,95 @@ test "the board is right when the gate closes on a line of trucks" {
   ended = play_through(1, moves)
   expect ended.score() == 1 and ended.line == [2, 5, 3]
 }
+
+// `play_on` follows the level's solution for a few beats, so that random games get far, and
+// `hold_out` holds until the shift is over.
+type Action = move(Move) | play_on | hold_out | undo | retry | next_level | previous_level
+type Actions = List<Action> where it.size <= 30
+type StartingLevel = Int where 1 <= it <= last_level
+
+// `past` has the model as it was before each decision.
+data Visit { number: Int, model: Model, past: List<Model> = [], best: Map<Int, Int> = Map() }
+
+fn Visit.play(edit self, edit player: Player, move: Move) {
+  player.session.send_keys(move.name[..1])
+  if not @model.allows(move) { return }
+  if @model.is_open() { @past.push(@model) }
+  @model.advance(move)
+  if not @model.allows(:hold) {
+    @best[@number] = max(@best.get(@number) else @model.score(), @model.score())
+  }
+}
+
+fn Visit.start(edit self, number: Int) {
+  (@number, @model, @past) = (number, Model.new(level_at(number)), [])
+}
+
+fn Visit.act(edit self, edit player: Player, action: Action) {
+  match action {
+    :move(move) => @play(edit player, move)
+    :play_on => for _ in 0..8 {
+      beat = @model.level.shift.beats - @model.beats_left
+      @play(edit player, @model.level.solution.get(beat) else :hold)
+    }
+    :hold_out => while @model.allows(:hold) { @play(edit player, :hold) }
+    :undo => {
+      player.session.send_keys("u")
+      if @past.pop() is some(earlier) { @model = earlier }
+    }
+    :retry => {
+      player.session.send_keys("r")
+      @start(@number)
+    }
+    :next_level => {
+      player.session.send_keys("n")
+      @start(@number + 1)
+    }
+    :previous_level => {
+      player.session.send_keys("p")
+      if @number > 1 { @start(@number - 1) }
+    }
+  }
+}
+
+fn expect_visit(start: Int, actions: [Action], rows: Int = 24) {
+  var player = Player.new((80, rows), start)
+  var visit = Visit { number: start, model: Model.new(level_at(start)) }
+  for action in actions {
+    visit.act(edit player, action)
+    expect_screen(edit player, visit.model)
+    header = player.grid().text(0)
+    expect header.starts_with("Level {visit.number}: ")
+    if visit.best.get(visit.number) is some(score) {
+      expect header.contains(" Best {score} ")
+    } else {
+      expect not header.contains("Best")
+    }
+  }
+}
+
+test "any play agrees with the model" (start: StartingLevel, actions: Actions, taller: u8) {
+  expect_visit(start, actions, 24 + taller / 8)
+}
+
+test "undo goes back one decision at a time, from the end of a shift to its start" {
+  expect_visit(5, [Action.play_on, :play_on, :play_on, :hold_out] + List.filled(21, Action.undo))
+}
+
+test "undo doesn't reach back into another level" {
+  expect_visit(2, [:play_on, each(Action.next_level, :previous_level), :undo])
+}
+
+test "a best score may be negative, and a worse game or a change of level doesn't lose it" {
+  expect_visit(2, [
+    :move(:detour),
+    :hold_out,
+    :retry,
+    :play_on,
+    :hold_out,
+    :retry,
+    :hold_out,
+    :next_level,
+    :previous_level,
+  ])
+}
