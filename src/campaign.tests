@@ -18,6 +18,10 @@ test "each lesson's target is all of its freight, less its detours" {
   expect lessons.map(level => level.target) == [17, 31, 23, 21, 25, 36, 31, 54]
 }
 
+test "each lesson's gate stays open a few beats longer than its sequence takes" {
+  expect lessons.map(level => level.shift.beats - level.solution.size) == [6, 5, 5, 4, 4, 5, 3, 3]
+}
+
 test "every lesson but the first has a truck that can't cross alone" {
   for at, level in lessons { expect needs_a_companion(level) == (at > 0) }
 }
@@ -33,6 +37,7 @@ fn expect_playable(number: LevelNumber) {
   expect safe_score(made.shift, made.solution) == made.target
   expect needs_a_companion(made)
   expect made.shift.queue.size <= 21
+  expect made.shift.beats == made.solution.size + 4
 }
 
 test "the first made-up levels can be won, and need companions" {
@@ -48,4 +53,11 @@ test "so can the last" { expect_playable(Int.max_value()) }
 test "a number always gives the same level, and the next round gives another" {
   expect level_at(40) == level_at(40)
   expect level_at(40).shift.queue != level_at(44).shift.queue
+}
+
+// Players compare scores by a level's number, so a change to how levels are made has to be meant.
+test "made-up levels are the same in every run and every build" {
+  expect level_at(9).shift.queue == [3, 7, 3, 5, 4, 8, 5, 4]
+  expect [9, 10, 11, 12, 40, 1000].map(number => level_at(number).target)
+    == [39, 30, 31, 45, 102, 85]
 }

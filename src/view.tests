@@ -47,6 +47,17 @@ test "a small terminal says what it needs, and takes no moves unseen" {
   expect player.session.has_quit()
 }
 
+test "trucks stop rolling while the terminal is too small, and go on when it has room" {
+  var player = Player.new()
+  before = player.press(each("ahhhaahhhaa", "s"))
+  player.session.resize((79, 24))
+  _ = player.screen()
+  _ = player.wait(3, demo_beat)
+  player.session.resize((80, 24))
+  expect player.screen() == before
+  expect player.wait(1, demo_beat) != before
+}
+
 test "a gauge shows its reading, and the product that each truck adds" {
   screen = screen_after("ahhhhhha")
   expect screen.contains(" 8   4   6   8   6   4   2") and screen.contains("-6  -3  -4")
@@ -154,6 +165,14 @@ test "the help fits the screen, and the game waits behind it" {
   before = player.press("a")
   expect player.press("?ahd").contains("Press Enter to play")
   expect player.press(each("\r", " ", "?")) == before
+}
+
+test "trucks stop rolling behind the help" {
+  var player = Player.new()
+  before = player.press("ahhhaahhhaa")
+  _ = player.press("?")
+  _ = player.wait(3, rolling_beat)
+  expect player.press("?") == before
 }
 
 test "q quits from every screen" {
