@@ -16,7 +16,7 @@ test "q quits, and the terminal is put back" {
   Stdin.after(1s, "\ra")
   Stdin.after(2s, "q")
   expect main() == 0 and Terminal.mode is :normal
-  expect Stdout.out.contains("First shift")
+  expect Stdout.out.contains("Press Enter to play") and Stdout.out.contains("First shift")
 }
 
 test "Ctrl-C isn't a success" {

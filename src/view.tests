@@ -21,6 +21,13 @@ test "an admitted truck leaves the queue, and moves a cell with each decision" {
 
 test "the arrows and Space do the same as the letters" {
   expect screen_after("\x1b[C \x1b[B") == screen_after("ahd")
+  expect screen_after("ah\x1b[D") == screen_after("a")
+}
+
+test "the last line has the keys that are of use now" {
+  expect screen_after("").contains("a admit  h hold  d detour")
+  expect screen_after("aaah").contains("n next level  u undo")
+  expect screen_after("s").contains("Space pause or resume")
 }
 
 test "time stands still while there's a decision to make" {
@@ -150,6 +157,14 @@ test "s plays the sequence of the level that the player is on, from its start to
 
   expect status_of(player.grid()) == "The known safe sequence: it scored {level.target}."
   expect player.app.best_score() is none
+}
+
+test "Esc leaves the safe sequence or the help" {
+  var player = Player.new()
+  before = player.press("a")
+  expect player.press(each("s", "?")) != before
+  player.session.send_event(:key(:escape, :plain))
+  expect player.screen() == before
 }
 
 test "Space pauses the safe sequence" {
