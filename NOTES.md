@@ -27,6 +27,8 @@
 - Undo is free, and goes back to before the last decision, even after the shift has ended.
 - Best scores last until the program ends. Nothing is saved.
 - The preview goes on past an overload, though the game wouldn't, to show how much relief is needed.
+- While there's a decision to make, a warning counts down to the soonest overload that holding leads
+  to. If several gauges are passed on one beat, it and the overload message name the first of them.
 - Influence lines have a continuous beam's shape, with about twice its relief.
 - The help is shown at the start, unless the game starts at a later level.
 - In a terminal that's too small, the game waits, and takes no moves.

@@ -28,20 +28,40 @@ it. The boxes are what each truck adds, and their sum is the reading. Under thos
 each gauge's readings for the beats ahead, if you admit or hold now and nothing else enters.
 
 ## What's proved
+The proofs are about the game's own figures, on any bridge. They stop short of the screen.
+
 - A gauge's reading is exactly the sum of each truck's weight times the influence where it stands.
+  The list of trucks on the deck has just those between its ends, and so every one that a gauge
+  counts.
 - If you make a move and then only hold, the gauges read what the preview said, for as long as the
-  game lasts.
-- Each move takes one beat, which moves every truck one cell. No two trucks share a cell, and no
-  freight is lost or counted twice.
+  game lasts. Past an overload, the preview's readings are still those exact sums.
+- The warning finds the soonest overload that holding leads to, and a gauge that's passed then. If
+  it finds none in a game that's still going, holding never overloads the bridge.
+- A game starts with the whole line waiting. Each move takes one beat, which moves every truck one
+  cell. No two trucks share a cell, and no freight is lost or counted twice.
 - No move is taken once a gauge is over its limit. Until then, you can make any move while the gate
-  has time and a truck, and the trucks on the deck can always roll on.
+  has time and a truck, and the trucks on the deck can always roll on. The shift is over just when
+  no move is left.
 - The score is the freight that's across, less 3 for each detour.
+- The color that's chosen for a truck is purple just if it would pass a limit by itself.
+- The check of a level's sequence accepts exactly the safe ones: each move is allowed, nothing is
+  left to decide, and no gauge passes its limit, during the moves or after them. It scores the tonnes
+  that were admitted, less 3 for each detour. src/sequence.stet has that definition.
+- Playing a level's sequence from its start always finishes the shift with no overload and with the
+  target score, which is above 0.
 
 ## What's checked at run time
-Each level's safe sequence is played through as the level is made, and gives it its target score.
-A level whose sequence isn't safe can't be made. That making a level always succeeds is only tested,
-on the first hundred and on a sample of the rest.
+That a level's sequence is safe is checked each time that a level is made, by the proved check
+above, which also gives the level its target. A level that fails the check can't be made. That making
+a level always succeeds is only tested, on the first hundred and on a sample of the rest.
 
 ## What's only tested
-Everything on the screen, including the numbers that it shows and the warning of a coming overload,
-and the keys, undo, best scores and the playing of a safe sequence.
+- **The screen.** Tests play the first 12 levels, which have every bridge, and compare the screen
+  with a plain model at each beat: the score, the line, the trucks and their colors, every gauge's
+  meter, curve and boxes, every row of the preview and what it inverts, the warning, the stars and
+  the overload message.
+- **The session.** The keys, undo, retry, changing the level and best scores are compared with that
+  model in random play. That `s` shows the current level's sequence, its pace, the help and waiting
+  in a small terminal are tested by examples.
+- **The levels.** Their spare beats, that they need companions, that a number always gives the same
+  one, and the shapes of the influence lines.
