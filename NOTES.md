@@ -21,6 +21,8 @@
 ## Other rules
 - A level's target is its known sequence's score, and the gate stays open for a few beats longer than
   that sequence takes. A target isn't necessarily the best possible score.
+- A made-up level's tip promises companions only if its known sequence gets every purple truck
+  across. If that sequence detours one, the tip says that one may have to take the detour.
 - There's a star for each third of the target, even after an overload. No level is locked.
 - Once the gate has closed or the line is empty, the trucks on the deck roll on by themselves. They
   can still overload a gauge, and they still score.

@@ -39,6 +39,8 @@ fn tip_is_true(level: Level) -> Bool {
     "With the right escort, even 9t can cross." => not before_admitting(level, 9).is_empty()
     "Purple trucks can't cross alone. Their companions are somewhere in the line." =>
       purple_detours(level) == 0
+    "Purple trucks can't cross alone. One of them may have to take the detour." =>
+      purple_detours(level) == 1
     else => false
   }
 }
