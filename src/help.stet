@@ -4,7 +4,9 @@ import extra/tui { Style }
 import ./game { detour_fee }
 
 pub fn show() {
-  ui.text("Get freight across before the gate closes. Each tonne scores a point.")
+  ui.text(
+    "Wave trucks on before the gate closes. Each tonne scores a point once it's across, even if the gate has closed by then."
+  )
   ui.column(() => {
     key("a  Right", "admit the truck at the gate")
     key("h  Space", "hold it for a beat")

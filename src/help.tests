@@ -20,11 +20,9 @@ fn does_the_same(keys: Str, others: Str) -> Bool { screen_after(keys) == screen_
 fn statements() -> List<(Text, Bool)> {
   roll_off = "h".repeat(14)
   [
-    (
-      "Get freight across before the gate closes.",
-      shows("h".repeat(16) + "a" + roll_off, "0t delivered"),
-    ),
-    ("Each tonne scores a point.", shows("ahhha" + roll_off, "Score 7 of")),
+    ("Wave trucks on before the gate closes.", shows("h".repeat(17) + "a", "5 left in line")),
+    ("Each tonne scores a point once it's across,", shows("ahhha" + roll_off, "Score 7 of")),
+    ("even if the gate has closed by then.", shows("h".repeat(16) + "a" + roll_off, "Score 3 of")),
     ("a Right admit the truck at the gate", shows("a", "● 3t▙") and does_the_same("a", "\x1b[C")),
     ("h Space hold it for a beat", shows("h", "3t▙ ●") and does_the_same("h", " ")),
     (
