@@ -16,6 +16,9 @@ pub type App {
   past: List<Game> = [],
   best_scores: Map<LevelNumber, Int> = Map(),
 }
+  // The player is always on the level's own shift, even after an undo, so its target can be won.
+  claim identical(@game.shift, @level.shift)
+  claim every earlier in @past { identical(earlier.shift, @level.shift) }
 
 pub fn App.new(number: LevelNumber) -> App {
   first = campaign.level_at(number)
@@ -37,10 +40,13 @@ pub fn App.undo(edit self) {
   if @past.pop() is some(earlier) { @game = earlier }
 }
 
-pub fn App.restart(edit self) {
-  @game = Game.new(@level.shift)
+fn App.start(edit self, take level: Level) {
+  @game = Game.new(level.shift)
+  @level = level
   @past.clear()
 }
+
+pub fn App.restart(edit self) { @start(@level) }
 
 // Returns the best score that a game on this level has ended with.
 pub fn App.best_score(self) -> Int? { @best_scores.get(@number) }
@@ -49,6 +55,5 @@ pub fn App.best_score(self) -> Int? { @best_scores.get(@number) }
 pub fn App.change_level(edit self, step: Int) {
   sum = @number.checked_add(step) else return
   @number = LevelNumber.of(sum) else return
-  @level = campaign.level_at(@number)
-  @restart()
+  @start(campaign.level_at(@number))
 }

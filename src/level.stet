@@ -6,6 +6,16 @@ import ./sequence
 // One beat of a sequence.
 pub type Step = admit(Weight) | hold | detour(Weight)
 
+table Step.move(self) -> Move {
+  :admit(_)  => :admit
+  :hold      => :hold
+  :detour(_) => :detour
+}
+
+fn Step.weight(self) -> Weight? {
+  if self is :admit(weight) | :detour(weight) { weight } else { none }
+}
+
 pub type Level {
   pub readonly title: Text,
   pub readonly tip: Text,
@@ -64,25 +74,40 @@ pub fn Level.around(
   steps: [Step],
   spare_beats: Size,
 ) -> Level? {
-  var queue = List<Weight>(), solution = List<Move>()
-  for step in steps {
-    if step is :admit(weight) | :detour(weight) { queue.push(weight) }
-    solution.push(match step {
-      :admit(_) => :admit
-      :hold => :hold
-      :detour(_) => :detour
-    })
+  // The level is the one that was asked for.
+  claim if result is some(level) {
+    is_shift_for(level.shift, bridge, steps, spare_beats)
+      and level.solution == steps.map(step => step.move())
   }
 
+  // No sequence is refused that's safe and earns something.
+  claim if result is none {
+    every shift: Shift {
+      moves = steps.map(step => step.move())
+      not (is_shift_for(shift, bridge, steps, spare_beats)
+        and sequence.is_safe(shift, moves)
+        and sequence.points(shift, moves) > 0)
+    }
+  }
+
+  queue = steps.filter_map(step => step.weight())
+  solution = steps.map(step => step.move())
   shift = Shift { bridge, queue, beats: steps.size + spare_beats }
   target = try safe_score(shift, solution)
   if target <= 0 { return none }
   Level { title, tip, shift, solution, target }
 }
 
+spec fn is_shift_for(shift: Shift, bridge: Bridge, steps: [Step], spare_beats: Size) -> Bool {
+  identical(shift.bridge, bridge)
+    and shift.queue == steps.filter_map(step => step.weight())
+    and shift.beats == steps.size + spare_beats
+}
+
 // A star for each third of the target.
 pub fn Level.stars(self, score: Int) -> Size {
   claim (result == 3) == (score >= @target)
+  claim result == (3 * score / @target).clamp(0, 3)
 
   [1, 2, 3].count(thirds => 3 * score >= thirds * @target)
 }
