@@ -65,6 +65,14 @@ test "trucks stop rolling while the terminal is too small, and go on when it has
   expect player.wait(1, demo_beat) != before
 }
 
+test "a wider terminal has the same board in its middle" {
+  (level, margin) = (each(1, 8), each(1, 20))
+  var narrow = Player.new((80, 24), level), wide = Player.new((80 + 2 * margin, 24), level)
+  _ = narrow.press("aha")
+  _ = wide.press("aha")
+  expect wide.grid().rows.map(row => copy row[margin..margin + 80]) == narrow.grid().rows
+}
+
 test "a gauge shows its reading, and the product that each truck adds" {
   screen = screen_after("ahhhhhha")
   expect screen.contains(" 8   4   6   8   6   4   2") and screen.contains("-6  -3  -4")
