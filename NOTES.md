@@ -9,6 +9,13 @@
   equals the limit is safe.
 - **Does a truck score if it leaves the deck on the beat of an overload?** Here it does, since it's
   across by the time that the gauges are read.
+- **Should the preview stop at an overload?** The spec says that it matches what will happen, and
+  the shift would end there. Here it goes on, to show how much relief is needed, which level 3
+  relies on. It could instead leave the later beats blank.
+- **Does the game have to work without color?** Here only purple marks a truck that can't cross
+  alone, so with NO_COLOR the help and the tips speak of a mark that isn't there. Such a truck could
+  have a symbol too.
+- **Should capital letters work?** Here they don't, so with Caps Lock on, even Q does nothing.
 
 ## Rules that must always hold
 1. A gauge shows exactly the sum of each truck's weight times the influence where it stands.
@@ -28,7 +35,6 @@
   can still overload a gauge, and they still score.
 - Undo is free, and goes back to before the last decision, even after the shift has ended.
 - Best scores last until the program ends. Nothing is saved.
-- The preview goes on past an overload, though the game wouldn't, to show how much relief is needed.
 - While there's a decision to make, a warning counts down to the soonest overload that holding leads
   to. If several gauges are passed on one beat, it and the overload message name the first of them.
 - Influence lines have a continuous beam's shape, with about twice its relief.

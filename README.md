@@ -49,11 +49,16 @@ The proofs are about the game's own figures, on any bridge. They stop short of t
   that were admitted, less 3 for each detour. src/sequence.stet has that definition.
 - Playing a level's sequence from its start always finishes the shift with no overload and with the
   target score, which is above 0.
+- A sequence that's safe and earns something is never refused as a level.
+- The player's game always has the current level's bridge, trucks and time, even after an undo, a
+  retry or a change of level.
+- A score earns a star for each whole third of the target, up to three.
 
 ## What's checked at run time
 That a level's sequence is safe is checked each time that a level is made, by the proved check
-above, which also gives the level its target. A level that fails the check can't be made. That making
-a level always succeeds is only tested, on the first hundred and on a sample of the rest.
+above, which also gives the level its target. A level that fails the check can't be made. That a
+made-up sequence is always safe, so that making its level succeeds, is only tested, on the first
+hundred levels and on a sample of the rest.
 
 ## What's only tested
 - **The screen.** Tests play the first 12 levels, which have every bridge, and compare the screen
@@ -63,5 +68,7 @@ a level always succeeds is only tested, on the first hundred and on a sample of 
 - **The session.** The keys, undo, retry, changing the level and best scores are compared with that
   model in random play. That `s` shows the current level's sequence, its pace, the help and waiting
   in a small terminal are tested by examples.
-- **The levels.** Their spare beats, that they need companions, that a number always gives the same
-  one, and the shapes of the influence lines.
+- **The levels.** Reading a sequence's steps as trucks and moves, the levels' spare beats, that they
+  need companions, that a number always gives the same one, and the shapes of the influence lines.
+- **What the game tells you.** Each tip is checked against its level, and each statement of the help
+  by an example.
