@@ -2,6 +2,7 @@
 import sockets { FakeSignals }
 import system { FakeEnv, FakeLog, FakeStdin, FakeStdout }
 import unix { FakeTerminal }
+import extra/tui
 
 with Env = FakeEnv.new(),
   Log = FakeLog.new(),
@@ -47,4 +48,31 @@ test "--level chooses where to start" {
 test "a level that doesn't exist is refused" {
   Env.arguments = ["--level", each("0", "-1", "x", "9223372036854775808")]
   expect main() == 2 and Terminal.mode is :normal
+}
+
+// Returns what the program last drew, before it gave the terminal back.
+fn last_frame() -> tui.Frame {
+  (drawn, _) = Stdout.out.cut_bytes("\x1b[?1049l")
+  var screen = tui.Pane.new(80, 24, 0)
+  _ = screen.push(drawn)
+  screen.frame(0)
+}
+
+test "level 2 shows which trucks are too heavy, with color or without" {
+  run_as_written()
+  has_color = each(false, true)
+  Env.vars["TERM"] = "xterm-256color"
+  if not has_color { Env.vars["NO_COLOR"] = "1" }
+  Env.arguments = ["--level", "2"]
+  Stdin.after(1s, "q")
+  expect main() == 0
+
+  frame = last_frame()
+  runs = frame.runs().flat_map(row => row)
+  expect runs.any(run => run.style.color is not :usual) == has_color
+  expect frame.text().contains("Next in line   4t 6! 3t 7! 2t 3t 6!")
+  expect frame.text().contains("3t▙ 6!▙ 4t▙ ●")
+
+  purple = runs.filter(run => run.style.color is :magenta).map(run => Text(run.text.trim()))
+  expect purple.join(" ") == if has_color { "6! 7! 6! 6! ▙" } else { "" }
 }
