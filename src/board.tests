@@ -33,14 +33,18 @@ fn color_of(model: Model, weight: Int) -> Color {
   if model.is_too_heavy(weight) { :magenta } else { :yellow }
 }
 
+pub fn label_of(model: Model, weight: Int) -> Text {
+  if model.is_too_heavy(weight) { "{weight}!" } else { "{weight}t" }
+}
+
 fn expect_truck(grid: Grid, model: Model, row: Int, column: Int, weight: Int) {
-  expect grid.text(row, column, 4) == if weight > 0 { "{weight}t▙" } else { "" }
+  expect grid.text(row, column, 4) == if weight > 0 { "{label_of(model, weight)}▙" } else { "" }
   if weight > 0 {
     expect grid.style(row, column).color == color_of(model, weight)
   }
 }
 
-fn expect_scene(grid: Grid, model: Model) {
+pub fn expect_scene(grid: Grid, model: Model) {
   deck_row = grid.find_row("▀▀▀") else panic("there's no deck")
   (line_row, truck_row) = (deck_row - 3, deck_row - 2)
   for cell, weight in model.deck {
@@ -55,7 +59,7 @@ fn expect_scene(grid: Grid, model: Model) {
     expect_truck(grid, model, truck_row, 10 - 4 * place, model.line.get(place) else 0)
   }
 
-  expect grid.text(line_row, 16, 64) == model.line.map(weight => "{weight}t").join(" ")
+  expect grid.text(line_row, 16, 64) == model.line.map(weight => label_of(model, weight)).join(" ")
   for place, weight in model.line {
     expect grid.style(line_row, 16 + 3 * place).color == color_of(model, weight)
   }
@@ -64,7 +68,9 @@ fn expect_scene(grid: Grid, model: Model) {
   for index, gauge in model.gauges() {
     column = column_of(gauge.cell) + 1
     expect grid.text(deck_row, column, 1) == letters[index]
-    expect (grid.style(deck_row, column).color is :red) == (model.reading(gauge) > gauge.limit)
+    is_over = model.reading(gauge) > gauge.limit
+    expect (grid.style(deck_row, column).color is :red) == is_over
+    expect (grid.text(deck_row, column - 2, 5) == "▚ {letters[index]} ▞") == is_over
   }
 }
 

@@ -28,16 +28,28 @@ pub fn draw(edit frame: Frame, game: Game) {
 
 pub fn truck_color(weight: Weight, crossing: Bridge) -> Color {
   // A truck is purple just if there's a cell where it would pass a limit by itself.
-  claim (result is :magenta) == any gauge in crossing.gauges {
-    any influence in gauge.line { weight * influence > gauge.limit }
-  }
+  claim (result is :magenta) == passes_a_limit_alone(weight, crossing)
 
   if crossing.carries([Truck { weight, entered: 0 }]) { :yellow } else { :magenta }
 }
 
+fn truck_label(weight: Weight, crossing: Bridge) -> Text {
+  // A truck has the mark just if it can't cross alone, and it takes the place of the "t".
+  claim result == if passes_a_limit_alone(weight, crossing) { "{weight}!" } else { "{weight}t" }
+
+  "{weight}t"
+}
+
+spec fn passes_a_limit_alone(weight: Weight, crossing: Bridge) -> Bool {
+  any gauge in crossing.gauges {
+    any influence in gauge.line { weight * influence > gauge.limit }
+  }
+}
+
 fn draw_truck(edit frame: Frame, column: Int, weight: Weight, crossing: Bridge) {
   color = truck_color(weight, crossing)
-  frame.put(column, body_row, "{weight}t", Style { color, reverse: true, bold: true })
+  label = truck_label(weight, crossing)
+  frame.put(column, body_row, label, Style { color, reverse: true, bold: true })
   frame.put(column + 2, body_row, "▙", Style { color })
   frame.put(column, wheel_row, "o─o", Style {})
 }
@@ -47,7 +59,7 @@ fn draw_queue(edit frame: Frame, game: Game) {
   var runs: List<Run> = [Run { text: "Next in line  ", style: Style { dim: true } }]
   for place, weight in game.waiting {
     style = Style { color: truck_color(weight, crossing), bold: place == 0 }
-    runs.push(Run { text: " {weight}t", style })
+    runs.push(Run { text: " {truck_label(weight, crossing)}", style })
     if place < trucks_at_gate {
       draw_truck(edit frame, gate_column - (place + 1) * cell_columns, weight, crossing)
     }

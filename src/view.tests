@@ -1,4 +1,4 @@
-import ./board { expect_board, status_of }
+import ./board { expect_board, label_of, status_of }
 import ./campaign { level_at }
 import ./model { Model }
 import ./player { Player }
@@ -117,9 +117,9 @@ test "u takes back an overload, r starts again, and n and p change the level" {
 test "typing each level's solution wins it, and the smallest screen has room for everything" {
   var player = Player.new()
   for _ in 1..=30 {
-    screen = player.screen()
+    (screen, model) = (player.screen(), Model.new(player.app.level))
     expect screen.contains(player.app.level.tip) and screen.contains("q quit")
-    expect screen.contains(player.app.game.waiting.map(weight => "{weight}t").join(" "))
+    expect screen.contains(model.line.map(weight => label_of(model, weight)).join(" "))
     expect not screen.contains("…")
     _ = player.press(player.app.level.solution.map(move => Text(move.name[..1])).join(""))
     expect player.wait(16, rolling_beat).contains("★★★ Shift over")

@@ -1,0 +1,34 @@
+// Checks that a player who sees no colors is told all that any other is.
+import ./board { expect_scene, expect_status }
+import ./campaign { LevelNumber, level_at }
+import ./model { Model }
+import ./player { Player }
+
+const color_words =
+  ascii_words("color colour purple magenta violet pink red orange yellow green blue cyan gray grey")
+
+fn ascii_words(text: Str) -> List<Text> {
+  others = ascii_set_where(c => c is not 'a'..='z')
+  text.lower_ascii().split_in(others).filter(word => not word.is_empty()).map(word => Text(word))
+}
+
+// The keys lead to the tip, the help, the safe sequence, and a warning or the end of a shift.
+fn colors_named(number: LevelNumber) -> List<Text> {
+  var player = Player.new(level: number)
+  screens =
+    ["", "?", "?s", "saa", "h".repeat(200), "r" + "d".repeat(21)].map(keys => player.press(keys))
+  ascii_words(screens.join(" ")).filter(word => color_words.has(word))
+}
+
+test "no screen of the first levels names a color" { expect colors_named(each(1..=12)) == [] }
+
+test "no screen of any level names a color" (number: LevelNumber) {
+  expect colors_named(number) == []
+}
+
+test "any level's whole line shows, with its marks, and so does its tip" (number: LevelNumber) {
+  var player = Player.new(level: number)
+  model = Model.new(level_at(number))
+  expect_scene(player.grid(), model)
+  expect_status(player.grid(), model)
+}
