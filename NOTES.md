@@ -12,9 +12,6 @@
 - **Should the preview stop at an overload?** The spec says that it matches what will happen, and
   the shift would end there. Here it goes on, to show how much relief is needed, which level 3
   relies on. It could instead leave the later beats blank.
-- **Does the game have to work without color?** Here only purple marks a truck that can't cross
-  alone, so with NO_COLOR the help and the tips speak of a mark that isn't there. Such a truck could
-  have a symbol too.
 - **Should capital letters work?** Here they don't, so with Caps Lock on, even Q does nothing.
 
 ## Rules that must always hold
@@ -24,12 +21,15 @@
 4. My shift ends the moment that a gauge passes its limit, and never for a reading within it.
 5. I score for all the freight that got across before then, and for nothing after.
 6. Every level can be won: it has a safe sequence that earns its target score.
+7. A truck is marked `!` just if it can't cross this bridge alone, wherever it's drawn, with color
+   or without. Nothing that the game tells me depends on my seeing a color.
 
 ## Other rules
 - A level's target is its known sequence's score, and the gate stays open for a few beats longer than
   that sequence takes. A target isn't necessarily the best possible score.
-- A made-up level's tip promises companions only if its known sequence gets every purple truck
+- A made-up level's tip promises companions only if its known sequence gets every marked truck
   across. If that sequence detours one, the tip says that one may have to take the detour.
+- Weights in sentences, such as "17t delivered" or a tip's "6t", keep their `t`.
 - There's a star for each third of the target, even after an overload. No level is locked.
 - Once the gate has closed or the line is empty, the trucks on the deck roll on by themselves. They
   can still overload a gauge, and they still score.

@@ -23,9 +23,13 @@ their numbers, so they're the same for everyone.
 | `s` | Watch the level's known safe sequence |
 | `?`, `q` | Show the help, or quit |
 
-Under the bridge is each gauge's influence line. A red hill strains the gauge and a blue dip relieves
-it. The boxes are what each truck adds, and their sum is the reading. Under those, the preview has
-each gauge's readings for the beats ahead, if you admit or hold now and nothing else enters.
+A truck that would pass one of this bridge's limits by itself has `!` in place of its `t`, as in
+`6!`, and is purple too. One that only reaches a limit has no mark. The game doesn't need color, and
+`NO_COLOR=1` turns it off.
+
+Under the bridge is each gauge's influence line. A hill strains the gauge and a dip relieves it. The
+boxes are what each truck adds, and their sum is the reading. Under those, the preview has each
+gauge's readings for the beats ahead, if you admit or hold now and nothing else enters.
 
 ## What's proved
 The proofs are about the game's own figures, on any bridge. They stop short of the screen.
@@ -43,7 +47,9 @@ The proofs are about the game's own figures, on any bridge. They stop short of t
   has time and a truck, and the trucks on the deck can always roll on. The shift is over just when
   no move is left.
 - The score is the freight that's across, less 3 for each detour.
-- The color that's chosen for a truck is purple just if it would pass a limit by itself.
+- The label that's chosen for a truck is its weight and `!` if it would pass a limit by itself, and
+  its weight and `t` otherwise. Its color is purple just if it has that mark. Drawing them is only
+  tested.
 - The check of a level's sequence accepts exactly the safe ones: each move is allowed, nothing is
   left to decide, and no gauge passes its limit, during the moves or after them. It scores the tonnes
   that were admitted, less 3 for each detour. src/sequence.stet has that definition.
@@ -62,13 +68,14 @@ hundred levels and on a sample of the rest.
 
 ## What's only tested
 - **The screen.** Tests play the first 12 levels, which have every bridge, and compare the screen
-  with a plain model at each beat: the score, the line, the trucks and their colors, every gauge's
-  meter, curve and boxes, every row of the preview and what it inverts, the warning, the stars and
-  the overload message.
+  with a plain model at each beat: the score, the line, the trucks with their marks and colors,
+  every gauge's meter, curve and boxes, every row of the preview and what it inverts, the warning,
+  the stars and the overload message. The line and the tip are checked on a sample of later levels,
+  and the marks under `NO_COLOR` on level 2.
 - **The session.** The keys, undo, retry, changing the level and best scores are compared with that
   model in random play. That `s` shows the current level's sequence, its pace, the help and waiting
   in a small terminal are tested by examples.
 - **The levels.** Reading a sequence's steps as trucks and moves, the levels' spare beats, that they
   need companions, that a number always gives the same one, and the shapes of the influence lines.
 - **What the game tells you.** Each tip is checked against its level, and each statement of the help
-  by an example.
+  by an example. Tests look for the names of colors on each kind of screen, and must find none.

@@ -28,9 +28,9 @@ fn made_up(index: Int) -> Level {
   var rng = random.new(index)
   steps = traffic.sequence(edit rng, crossing, min(2 + index / rotation.size, most_heavy_trucks))
   tip = if steps.any(step => step is :detour(_)) {
-    "Purple trucks can't cross alone. One of them may have to take the detour."
+    "Trucks marked ! can't cross alone. One of them may have to take the detour."
   } else {
-    "Purple trucks can't cross alone. Their companions are somewhere in the line."
+    "Trucks marked ! can't cross alone. Their companions are somewhere in the line."
   }
 
   Level.around(title, tip, crossing, steps, 4) else panic("a made-up sequence is safe")

@@ -19,7 +19,7 @@ pub fn show() {
     "Every decision moves each truck one cell. A gauge adds up the boxes on its curve: each is a truck's weight times the curve's number there. A hill strains it and a dip relieves it. Past its limit, your shift ends."
   )
   ui.text(
-    "Purple trucks are too heavy to cross alone. While one is on a hill, keep a companion in the dip."
+    "A truck marked !, as in 6!, is too heavy to cross this bridge alone. While it's on a hill, keep a companion in the dip."
   )
   ui.text(
     "The table shows what each gauge will read, beat by beat, if you admit or hold now and nothing else enters."

@@ -51,9 +51,12 @@ fn statements() -> List<(Text, Bool)> {
       "Past its limit, your shift ends.",
       shows("aaah", "Overload!") and does_the_same("aaah", "aaahh"),
     ),
-    ("Purple trucks are too heavy to cross alone.", shows("nda" + roll_off, "Overload!")),
     (
-      "While one is on a hill, keep a companion in the dip.",
+      "A truck marked !, as in 6!, is too heavy to cross this bridge alone.",
+      shows("nda", "● 6!▙") and shows("nda" + roll_off, "Overload!"),
+    ),
+    (
+      "While it's on a hill, keep a companion in the dip.",
       shows("nahhhha" + roll_off, "Score 10 of"),
     ),
     (

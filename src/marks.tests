@@ -1,8 +1,29 @@
 // Checks that a player who sees no colors is told all that any other is.
-import ./board { expect_scene, expect_status }
+import ./board { expect_scene, expect_status, status_of }
 import ./campaign { LevelNumber, level_at }
 import ./model { Model }
 import ./player { Player }
+
+test "a truck that only reaches a limit has no mark" {
+  var player = Player.new(level: 4)
+  expect player.screen().contains("Next in line   2t 9! 4t 6! 5t 7!")
+
+  // The 5t truck is alone, at the top of the hill.
+  screen = player.press("ddddahhh")
+  expect screen.contains("5t▙") and screen.contains(" 40 limit 40")
+}
+
+test "a truck keeps its mark on the deck, and a stronger bridge marks fewer" {
+  var player = Player.new(level: 8)
+  expect player.press("ahhaha").contains("● 4t▙     7!▙         3t▙")
+  expect player.screen().contains("Next in line   2t 3t 8! 4t 5t 9! 6t 3t")
+}
+
+test "the longest line fits, and its whole tip shows" {
+  var player = Player.new(level: 103)
+  expect player.screen().contains("5t 7! 3t 5t 2t 7! 3t 4t 4t 8! 2t 4t 5t 8! 5t 3t 2t 9! 7! 2t 5t")
+  expect status_of(player.grid()) == level_at(103).tip
+}
 
 const color_words =
   ascii_words("color colour purple magenta violet pink red orange yellow green blue cyan gray grey")

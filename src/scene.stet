@@ -30,14 +30,20 @@ pub fn truck_color(weight: Weight, crossing: Bridge) -> Color {
   // A truck is purple just if there's a cell where it would pass a limit by itself.
   claim (result is :magenta) == passes_a_limit_alone(weight, crossing)
 
-  if crossing.carries([Truck { weight, entered: 0 }]) { :yellow } else { :magenta }
+  if can_cross_alone(weight, crossing) { :yellow } else { :magenta }
 }
 
 fn truck_label(weight: Weight, crossing: Bridge) -> Text {
   // A truck has the mark just if it can't cross alone, and it takes the place of the "t".
   claim result == if passes_a_limit_alone(weight, crossing) { "{weight}!" } else { "{weight}t" }
 
-  "{weight}t"
+  if can_cross_alone(weight, crossing) { "{weight}t" } else { "{weight}!" }
+}
+
+fn can_cross_alone(weight: Weight, crossing: Bridge) -> Bool {
+  claim result == not passes_a_limit_alone(weight, crossing)
+
+  crossing.carries([Truck { weight, entered: 0 }])
 }
 
 spec fn passes_a_limit_alone(weight: Weight, crossing: Bridge) -> Bool {

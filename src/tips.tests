@@ -10,7 +10,7 @@ fn tip_is_true(level: Level) -> Bool {
   gauges = start.gauges()
   match level.tip[..] {
     "Each is light enough alone. Hold while the admit preview shows an overload." =>
-      purple_trucks(start).is_empty() and score_by_preview(level) == level.target
+      marked_trucks(start).is_empty() and score_by_preview(level) == level.target
     "6t is too much alone. Admit it as the truck ahead nears the dip in the curve." => {
       dip = gauges[0].line.find_where(influence => influence < 0) else return false
       deck = before_admitting(level, 6)[0].deck
@@ -26,7 +26,7 @@ fn tip_is_true(level: Level) -> Bool {
         and level.target == start.line.sum() - 9 - 3
     }
     "A heavy truck now needs one friend ahead of it and another behind." => gauges.size == 2
-      and purple_trucks(start).all(weight => {
+      and marked_trucks(start).all(weight => {
         gauges.all(gauge => gauge.line.any(influence => weight * influence > gauge.limit))
       })
     "The middle span is the weakest, but the spans on both sides can lift it." => [0, 2].all(
@@ -37,15 +37,15 @@ fn tip_is_true(level: Level) -> Bool {
     "Both spans beside a pier strain it, so a close friend can be a burden too." =>
       gauges[0].line[..level.shift.bridge.spans[..2].sum()].all(influence => influence > 0)
     "With the right escort, even 9t can cross." => not before_admitting(level, 9).is_empty()
-    "Purple trucks can't cross alone. Their companions are somewhere in the line." =>
-      purple_detours(level) == 0
-    "Purple trucks can't cross alone. One of them may have to take the detour." =>
-      purple_detours(level) == 1
+    "Trucks marked ! can't cross alone. Their companions are somewhere in the line." =>
+      marked_detours(level) == 0
+    "Trucks marked ! can't cross alone. One of them may have to take the detour." =>
+      marked_detours(level) == 1
     else => false
   }
 }
 
-fn purple_trucks(model: Model) -> List<Int> {
+fn marked_trucks(model: Model) -> List<Int> {
   model.line.filter(weight => model.is_too_heavy(weight))
 }
 
@@ -64,7 +64,7 @@ fn before_admitting(level: Level, weight: Int) -> List<Model> {
   before_each(level, :admit).filter(model => model.line[0] == weight)
 }
 
-fn purple_detours(level: Level) -> Int {
+fn marked_detours(level: Level) -> Int {
   before_each(level, :detour).count(model => model.is_too_heavy(model.line[0]))
 }
 
