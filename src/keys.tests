@@ -7,3 +7,100 @@ test "A admits a truck, and then Q quits" {
   _ = player.press("Q")
   expect player.session.has_quit()
 }
+
+// Each place is reached by typing its keys on level 2, and then giving the terminal its size.
+table Place  | keys: Str | columns: Int | rows: Int | shows: Str {
+  playing    | "ah"      | 80           | 24        | "Gate closes in 23"
+  rolling    | "adddddd" | 80           | 24        | "rolling across"
+  finished   | "ddddddd" | 80           | 24        | "Shift over"
+  overloaded | "aaah"    | 80           | 24        | "Overload!"
+  help       | "ah?"     | 80           | 24        | "Press Enter to play"
+  watching   | "ahs"     | 80           | 24        | "The known safe sequence"
+  too_small  | "ah"      | 40           | 10        | "Make the terminal"
+}
+
+fn player_at(place: Place) -> Player {
+  var player = Player.new(level: 2)
+  _ = player.press(place.keys)
+  player.session.resize((place.columns, place.rows))
+  expect player.screen().contains(place.shows)
+  player
+}
+
+// The session is compared too, since the help or a small terminal could hide a move.
+fn expect_alike(edit player: Player, edit other: Player) {
+  expect player.grid() == other.grid()
+  expect player.app == other.app and player.session.has_quit() == other.session.has_quit()
+}
+
+const alphabet = "abcdefghijklmnopqrstuvwxyz"
+
+test "every capital does just what its small letter does, wherever the player is" {
+  (place, letter) = (each(Place.all), "{each(alphabet.char_list())}")
+  var small = player_at(place), capital = player_at(place)
+  _ = small.press(letter)
+  _ = capital.press(letter.upper_ascii())
+  expect_alike(edit small, edit capital)
+}
+
+data Stroke { key: u8, is_capital: Bool, then_waits: Bool }
+type Strokes = List<Stroke> where it.size <= 40
+
+test "a game goes the same way in any mix of capitals" (place: Place, strokes: Strokes) {
+  keys = "aaahhhdursnpq ?"
+  var small = player_at(place), mixed = player_at(place)
+  for stroke in strokes {
+    key = "{Char(keys[stroke.key % keys.size])}"
+    beats = if stroke.then_waits { 1 } else { 0 }
+    _ = small.press(key)
+    _ = mixed.press(if stroke.is_capital { key.upper_ascii() } else { key })
+    expect small.wait(beats, 1s) == mixed.wait(beats, 1s)
+    expect_alike(edit small, edit mixed)
+  }
+}
+
+// Many of these end in a capital that the game takes.
+const idle_sequences: List<Text> = [
+  "\x1b[A", "\x1bOA",                          // Up
+  "\x1b[H", "\x1bOH",                          // Home
+  "\x1bOP", "\x1bOQ", "\x1bOR", "\x1bOS",      // F1 to F4
+  "\x1b[[A", "\x1b[[B", "\x1b[[C", "\x1b[[D",  // the same, on Linux's console
+  "\x1ba", "\x1bA", "\x1bQ",                   // Alt with a letter
+  "\x1b[200~AQ\x1b[201~",                      // a paste
+]
+
+test "other keys do nothing, wherever the player is" {
+  symbols = List.filled_by(95, at => "{Char(u8(32 + at))}") + ["Á", "ſ"]
+  idle_keys = symbols.filter(symbol => not "ahdursnpq ?".contains(symbol.lower_ascii()))
+  place = each(Place.all)
+  var player = player_at(place), untouched = player_at(place)
+  for keys in idle_keys + idle_sequences {
+    _ = player.press(keys)
+    expect_alike(edit player, edit untouched)
+  }
+}
+
+test "level 1 can be won in a mix of capitals, and R, N and P work after it" {
+  var player = Player.new()
+  _ = player.press("?\rAHHHaaHhHAA")
+  ended = player.wait(14, 1s)
+  expect ended.contains("Score 17 of 17") and ended.contains("★★★ Shift over: 17t delivered.")
+  expect player.press("R").contains("Best 17   Score 0 of 17   Gate closes in 17")
+  expect player.press("N").contains("Level 2: ")
+  expect player.press("P").contains("Level 1: ")
+}
+
+test "D detours, U undoes that, and S goes to the safe sequence and back" {
+  var player = Player.new(level: 4)
+  expect player.press("AD").contains("Score -3 of 21   Gate closes in 17")
+  undone = player.press("U")
+  expect undone.contains("Score 0 of 21   Gate closes in 18")
+  expect player.press("S").contains("The known safe sequence")
+  expect player.press("S") == undone
+}
+
+test "Q quits from every place" {
+  var player = player_at(each(Place.all))
+  _ = player.press("Q")
+  expect player.session.has_quit()
+}

@@ -20,6 +20,15 @@ test "q quits, and the terminal is put back" {
   expect Stdout.out.contains("Press Enter to play") and Stdout.out.contains("First shift")
 }
 
+test "Q quits with status 0 from a game, the help, the safe sequence and a small terminal" {
+  run_as_written()
+  (keys, columns, rows) = each(("\rA", 80, 24), ("", 80, 24), ("\rS", 80, 24), ("", 40, 10))
+  (Terminal.columns, Terminal.rows) = (columns, rows)
+  Stdin.after(1s, keys + "Q")
+  Stdin.after(2s, "\x03")  // If Q is ignored, this ends the test.
+  expect main() == 0 and Terminal.mode is :normal
+}
+
 test "Ctrl-C isn't a success" {
   run_as_written()
   Stdin.after(1s, "\x03")
