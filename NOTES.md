@@ -12,7 +12,6 @@
 - **Should the preview stop at an overload?** The spec says that it matches what will happen, and
   the shift would end there. Here it goes on, to show how much relief is needed, which level 3
   relies on. It could instead leave the later beats blank.
-- **Should capital letters work?** Here they don't, so with Caps Lock on, even Q does nothing.
 
 ## Rules that must always hold
 1. A gauge shows exactly the sum of each truck's weight times the influence where it stands.
@@ -23,6 +22,7 @@
 6. Every level can be won: it has a safe sequence that earns its target score.
 7. A truck is marked `!` just if it can't cross this bridge alone, wherever it's drawn, with color
    or without. Nothing that the game tells me depends on my seeing a color.
+8. A game goes the same way whether I type small letters, capitals or a mix.
 
 ## Other rules
 - A level's target is its known sequence's score, and the gate stays open for a few beats longer than
@@ -39,4 +39,5 @@
   to. If several gauges are passed on one beat, it and the overload message name the first of them.
 - Influence lines have a continuous beam's shape, with about twice its relief.
 - The help is shown at the start, unless the game starts at a later level.
+- The help and the line of keys show small letters, although capitals work too.
 - In a terminal that's too small, the game waits, and takes no moves.

@@ -23,6 +23,8 @@ their numbers, so they're the same for everyone.
 | `s` | Watch the level's known safe sequence |
 | `?`, `q` | Show the help, or quit |
 
+A capital does just what its small letter does, so Caps Lock makes no difference.
+
 A truck that would pass one of this bridge's limits by itself has `!` in place of its `t`, as in
 `6!`, and is purple too. One that only reaches a limit has no mark. The game doesn't need color, and
 `NO_COLOR=1` turns it off.
@@ -74,7 +76,8 @@ hundred levels and on a sample of the rest.
   and the marks under `NO_COLOR` on level 2.
 - **The session.** The keys, undo, retry, changing the level and best scores are compared with that
   model in random play. That `s` shows the current level's sequence, its pace, the help and waiting
-  in a small terminal are tested by examples.
+  in a small terminal are tested by examples. Each capital is compared with its small letter on each
+  kind of screen, and in random play.
 - **The levels.** Reading a sequence's steps as trucks and moves, the levels' spare beats, that they
   need companions, that a number always gives the same one, and the shapes of the influence lines.
 - **What the game tells you.** Each tip is checked against its level, and each statement of the help

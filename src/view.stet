@@ -39,12 +39,15 @@ pub fn show(edit app: App) {
     }
   })
 
-  if ui.is_pressed(:char('q')) { ui.quit() }
+  if is_typed('q') { ui.quit() }
 }
 
-fn is_either_pressed(letter: Char, other: Key) -> Bool {
-  ui.is_pressed(:char(letter)) or ui.is_pressed(other)
+// A letter's capital counts too, since Caps Lock may be on.
+fn is_typed(symbol: Char) -> Bool {
+  ui.is_pressed(:char(symbol)) or ui.is_pressed(:char(symbol.upper_ascii()))
 }
+
+fn is_either_pressed(letter: Char, other: Key) -> Bool { is_typed(letter) or ui.is_pressed(other) }
 
 fn help_dialog(edit app: App) {
   ui.dialog("help", "Wave Them onto the Bridge", width: :fixed(76), gap: 1, () => {
@@ -52,7 +55,7 @@ fn help_dialog(edit app: App) {
     if is_either_pressed(' ', :enter) or is_either_pressed('?', :escape) { app.shows_help = false }
 
     // A dialog takes every key.
-    if ui.is_pressed(:char('q')) { ui.quit() }
+    if is_typed('q') { ui.quit() }
   })
 }
 
@@ -61,17 +64,17 @@ fn handle_play(edit app: App) {
   if is_either_pressed('h', :char(' ')) { app.play(:hold) }
   if is_either_pressed('d', :down) { app.play(:detour) }
   if is_either_pressed('u', :left) { app.undo() }
-  if ui.is_pressed(:char('r')) { app.restart() }
-  if ui.is_pressed(:char('s')) { app.demo = Demo.new(app.level) }
-  if ui.is_pressed(:char('?')) { app.shows_help = true }
-  if ui.is_pressed(:char('n')) { app.change_level(1) }
-  if ui.is_pressed(:char('p')) { app.change_level(-1) }
+  if is_typed('r') { app.restart() }
+  if is_typed('s') { app.demo = Demo.new(app.level) }
+  if is_typed('?') { app.shows_help = true }
+  if is_typed('n') { app.change_level(1) }
+  if is_typed('p') { app.change_level(-1) }
   if app.game.phase() is :clearing and ui.every("roll", rolling_beat) { app.play(:hold) }
 }
 
 fn handle_demo(edit app: App) {
   if edit app.demo is some(watched) {
-    if ui.is_pressed(:char(' ')) { watched.is_paused = not watched.is_paused }
+    if is_typed(' ') { watched.is_paused = not watched.is_paused }
     pace = if watched.game.phase() is :open { demo_beat } else { rolling_beat }
     is_running = not watched.is_paused and not watched.game.is_over()
     if is_running and ui.every("demo", pace) { watched.step() }

@@ -31,7 +31,7 @@ fn main() {
   wait_for(terminal, edit screen, "Press Enter to play")
   terminal.add("\ra".bytes)
   wait_for(terminal, edit screen, "Gate closes in 16")
-  terminal.add("hhhaahhhaa".bytes)
+  terminal.add("HHHaaHhHAA".bytes)
   wait_for(terminal, edit screen, "Shift over: 17t delivered")
   terminal.add("q".bytes)
 
