@@ -1,5 +1,10 @@
 # Notes
 
+## Open question
+- Is a planned move that has no truck left, shown as `?`, a hold for the plan's keys too? The ticket
+  says that it "counts as a hold", so for now it is: End doesn't go past it, and `i` can push one off
+  the gate's last beat. Otherwise it stays in the plan, and gets a truck if one is freed.
+
 ## Rules that must always hold
 1. A gauge shows exactly the sum of each truck's weight times the influence where it stands.
 2. The preview never lies: if I let nothing else on, the gauges read what it said.
@@ -10,6 +15,9 @@
 7. A truck is marked `!` just if it can't cross this bridge alone, wherever it's drawn, with color
    or without. Nothing that the game tells me depends on my seeing a color.
 8. A game goes the same way whether I type small letters, capitals or a mix.
+9. The plan never lies: if I make its moves, by hand or by Enter, the gauges read what it said, and
+   the shift ends as it said, with that score.
+10. Until I press Enter, planning changes nothing in my game or my best scores.
 
 ## Other rules
 - The gate closes after a set number of beats, and trucks that are still in line score nothing.
@@ -31,5 +39,25 @@
   to. If several gauges are passed on one beat, it and the overload message name the first of them.
 - Influence lines have a continuous beam's shape, with about twice its relief.
 - The help is shown at the start, unless the game starts at a later level.
+- The help has a second page, on planning. Right and Left turn the pages, and `?` in the plan opens
+  that page.
 - The help and the line of keys show small letters, although capitals work too.
 - In a terminal that's too small, the game waits, and takes no moves.
+- The plan has a move for each beat until the gate closes, all holds at first. Trucks take its admits
+  and detours in line order, and one that has no truck left counts as a hold.
+- Each real decision is written into the plan at its beat. Rolling on isn't a decision. Undo and
+  retry leave the plan alone, and changing the level starts a new one.
+- The plan opens only while there's a decision to make, with its cursor on the next beat. `u`, `r`,
+  `s`, `n` and `p` do nothing in it.
+- `i` does nothing if the gate's last beat isn't a hold. On a beat after the gate has closed, no key
+  writes, inserts or removes, and a key that would write doesn't step right.
+- Enter stops when there's no decision left, and undo takes its moves back one by one.
+- The plan's table runs from the next beat to where a truck admitted on the gate's last beat would be
+  on the last cell. It scrolls to show the cursor and the ten beats after it, as far as they go. Its
+  readings go on past an overload, and its numbers never run together.
+- While planning, the line, the bridge and the gauges show how things would stand just before the
+  cursor's move, even past an overload. The gate is drawn closed while a gauge is over its limit.
+- While planning, the header keeps the real figures and says "Planning". If there's no room, it
+  leaves out the level's title, and then its number.
+- The plan's status judges the whole plan, wherever the cursor is. It names the soonest overload, and
+  the first gauge in a tie. Its score is what the shift would end with, counting what I have already.
