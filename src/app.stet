@@ -2,7 +2,7 @@
 // about the screen.
 import ./campaign { LevelNumber }
 import ./demo { Demo }
-import ./game { Game, Move }
+import ./game { Game, Move, heeds_limits }
 import ./level { Level }
 
 // `past` has the game as it was before each of the player's decisions. A `demo` has a game of
@@ -19,6 +19,8 @@ pub type App {
   // The player is always on the level's own shift, even after an undo, so its target can be won.
   claim identical(@game.shift, @level.shift)
   claim every earlier in @past { identical(earlier.shift, @level.shift) }
+  // The player's game never goes on past a beat at which a gauge was over its limit.
+  claim heeds_limits(@game) and every earlier in @past { heeds_limits(earlier) }
 
 pub fn App.new(number: LevelNumber) -> App {
   first = campaign.level_at(number)

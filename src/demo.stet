@@ -1,10 +1,11 @@
 // Plays a level's known safe sequence, for the player to watch.
 import ./bridge { within_limits }
-import ./game { Game, Move }
+import ./game { Game, Move, heeds_limits }
 import ./level { Level, has_made }
 import ./sequence
 
 pub type Demo { pub readonly game: Game, solution: List<Move>, pub is_paused: Bool = false }
+  claim heeds_limits(@game)
 
 pub fn Demo.new(level: Level) -> Demo {
   Demo { game: Game.new(level.shift), solution: level.solution }

@@ -26,8 +26,12 @@ pub type Game {
   // No two trucks share a cell, and none has entered in the future.
   claim every i in 1..@admitted.size { @admitted[i - 1].entered < @admitted[i].entered }
   claim every truck in @admitted { truck.entered <= @beat }
-  // A game never goes on past a beat at which a gauge was over its limit.
-  claim every earlier in 0..@beat { within_limits(@shift.bridge, @admitted, earlier) }
+
+// The game hasn't gone on past a beat at which a gauge was over its limit. That's true of every
+// game that's really played, and only one that's imagined, by `advance`, can go further.
+pub spec fn heeds_limits(game: Game) -> Bool {
+  every earlier in 0..game.beat { within_limits(game.shift.bridge, game.admitted, earlier) }
+}
 
 pub fn Game.new(take shift: Shift) -> Game {
   claim identical(result.shift, old shift) and result.beat == 0
@@ -116,6 +120,7 @@ pub fn Game.play(edit self, move: Move) -> Bool {
   claim result == (old self).allows(move)
   claim if not result { identical(self, old self) }
   claim if not within_limits(old @shift.bridge, old @admitted, old @beat) { not result }
+  claim if heeds_limits(old self) { heeds_limits(self) }
   claim if result { @beat == old @beat + 1 and identical(@shift, old @shift) }
   claim if result {
     @waiting == if move is :hold { old @waiting } else { (old @waiting)[1..] }
@@ -132,12 +137,18 @@ pub fn Game.play(edit self, move: Move) -> Bool {
     == if result and move is :detour { old @detoured + [(old @waiting)[0]] } else { old @detoured }
 
   if not @allows(move) { return false }
+  @advance(move)
+  true
+}
+
+// Takes a beat even if the shift is over, to picture what would come next. A real move uses `play`.
+pub fn Game.advance(edit self, move: Move) {
+  require move is :hold or not @waiting.is_empty()
+
   @beat += 1
   match move {
     :admit => @admitted.push(Truck { weight: @waiting.remove(0), entered: @beat })
     :detour => @detoured.push(@waiting.remove(0))
     :hold => {}
   }
-
-  true
 }

@@ -42,6 +42,13 @@ test "an overload keeps the score so far, and ends the game" (move: Move) {
   expect not game.play(move)
 }
 
+test "an imagined game goes on past an overload" {
+  var game = after([7, 2], [:admit, :hold])
+  expect game.phase() == :overloaded
+  game.advance(:admit)
+  expect game.reading(game.shift.bridge.gauges[0]) == -20 and game.waiting == []
+}
+
 test "once the gate has closed, trucks can only roll on" {
   var game = after([1, 1, 1], [:hold, :admit], beats: 2)
   expect not game.play(:admit)

@@ -1,6 +1,6 @@
 // A level is built around a safe sequence, which gives it its queue, its time and its target.
 import ./bridge { Bridge, Weight }
-import ./game { Game, Move, Shift }
+import ./game { Game, Move, Shift, heeds_limits }
 import ./sequence
 
 // One beat of a sequence.
@@ -36,7 +36,7 @@ pub fn safe_score(shift: Shift, moves: [Move]) -> Int? {
 
   var game = Game.new(shift)
   for at, move in moves {
-    invariant game.beat == at and has_made(game, shift, moves[..at])
+    invariant game.beat == at and has_made(game, shift, moves[..at]) and heeds_limits(game)
     invariant every earlier in 0..at {
       sequence.can_follow(shift, moves[..earlier], moves[earlier])
     }
@@ -46,7 +46,7 @@ pub fn safe_score(shift: Shift, moves: [Move]) -> Int? {
   }
 
   while game.phase() is :clearing {
-    invariant game.beat >= moves.size and has_made(game, shift, moves)
+    invariant game.beat >= moves.size and has_made(game, shift, moves) and heeds_limits(game)
     invariant game.beat == moves.size or not sequence.gate_is_open(shift, moves)
     decreases moves.size + shift.bridge.length - game.beat
 
