@@ -1,9 +1,10 @@
-// The player's session: the level, the game on it, and the best scores. This module knows nothing
-// about the screen.
+// The player's session: the level, the game on it, the plan and the best scores. This module knows
+// nothing about the screen.
 import ./campaign { LevelNumber }
 import ./demo { Demo }
 import ./game { Game, Move, heeds_limits }
 import ./level { Level }
+import ./plan { Plan }
 
 // `past` has the game as it was before each of the player's decisions. A `demo` has a game of
 // its own, so watching one changes neither the player's game nor a best score.
@@ -11,6 +12,7 @@ pub type App {
   pub readonly number: LevelNumber,
   pub readonly level: Level,
   pub readonly game: Game,
+  pub readonly plan: Plan,
   pub demo: Demo? = none,
   pub shows_help: Bool = false,
   past: List<Game> = [],
@@ -24,13 +26,17 @@ pub type App {
 
 pub fn App.new(number: LevelNumber) -> App {
   first = campaign.level_at(number)
-  App { number, level: first, game: Game.new(first.shift) }
+  App { number, level: first, game: Game.new(first.shift), plan: Plan.new(first.shift) }
 }
 
 // A move that the game doesn't allow is ignored.
 pub fn App.play(edit self, move: Move) {
-  // Rolling on isn't a decision, so one undo goes back over all of it.
-  if @game.phase() is :open { @past.push(@game) }
+  // Rolling on isn't a decision, so one undo goes back over all of it, and it isn't in the plan.
+  if @game.phase() is :open {
+    @past.push(@game)
+    @plan.write(@game.beat, move)
+  }
+
   if @game.play(move) and @game.is_over() {
     score = @game.score()
     edit best = @best_scores.get_or_insert(@number, score)
@@ -57,5 +63,7 @@ pub fn App.best_score(self) -> Int? { @best_scores.get(@number) }
 pub fn App.change_level(edit self, step: Int) {
   sum = @number.checked_add(step) else return
   @number = LevelNumber.of(sum) else return
-  @start(campaign.level_at(@number))
+  next = campaign.level_at(@number)
+  @plan = Plan.new(next.shift)
+  @start(next)
 }

@@ -47,3 +47,47 @@ test "there's no level before the first or after the last" {
   app.change_level(step)
   expect app.number == number and app.game.beat == 1
 }
+
+// Returns the plan as a letter for each beat, without the holds at its end.
+fn App.planned(self) -> Text {
+  letters = @plan.moves.map(move => if move is :hold { " " } else { Text(move.name[..1]) })
+  letters.join("").trim_end().replace(" ", ".")
+}
+
+test "a plan starts with a hold for each beat until the gate closes" {
+  expect App.new(1).plan.moves == List.filled(17, Move.hold)
+}
+
+test "a decision is written into the plan at its beat, and undo and retry leave it there" {
+  var app = App.new(1)
+  app.play_all([:admit, :hold, :detour, :admit])
+  app.undo()
+  expect app.planned() == "a.da"
+  app.restart()
+  expect app.planned() == "a.da"
+  app.play_all([:hold, :admit])
+  expect app.planned() == ".ada"
+}
+
+test "rolling on and refused moves aren't written into the plan" {
+  var app = App.new(1)
+  app.play_all(List.filled(6, Move.hold) + [Move.admit])
+  app.restart()
+  app.play_all([:detour, :detour, :detour, :detour, :admit, :detour])
+  expect app.game.phase() is :finished and app.planned() == "dddda.a"
+
+  app.restart()
+  app.play_all([:admit, :admit, :admit, :hold, :detour, :detour])
+  expect app.game.phase() is :overloaded and app.planned() == "aaa.a.a"
+}
+
+test "only a real change of level starts a new plan" {
+  var app = App.new(1)
+  app.play(:admit)
+  app.change_level(-1)
+  expect app.planned() == "a"
+  app.change_level(1)
+  expect app.plan.moves == List.filled(25, Move.hold)
+  app.change_level(-1)
+  expect app.plan.moves == List.filled(17, Move.hold)
+}
