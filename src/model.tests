@@ -70,3 +70,26 @@ pub fn Model.ahead(self, move: Move) -> List<Model> {
 
   models
 }
+
+// Returns the model as it is, and then after each beat of the plan's table. `moves` runs from the
+// next beat until the gate closes. It doesn't stop at an overload.
+pub fn Model.planned(self, moves: [Move]) -> List<Model> {
+  var next = copy self, models: List<Model> = [self]
+  for move in copy moves + List.filled(@deck.size - 1, Move.hold) {
+    next.advance(if next.line.is_empty() { :hold } else { move })
+    models.push(next)
+  }
+
+  models
+}
+
+// Returns the model at the end of the shift, if it goes by these moves.
+pub fn Model.ending(self, moves: [Move]) -> Model {
+  var next = copy self, made = 0
+  while next.allows(:hold) {
+    next.advance(if next.is_open() { moves[made] } else { :hold })
+    made += 1
+  }
+
+  next
+}
