@@ -7,12 +7,14 @@ import ./level { Level }
 import ./plan { Plan }
 
 // `past` has the game as it was before each of the player's decisions. A `demo` has a game of
-// its own, so watching one changes neither the player's game nor a best score.
+// its own, so watching one changes neither the player's game nor a best score. There's a
+// `cursor` while the plan is open, which is 0 on the next beat.
 pub type App {
   pub readonly number: LevelNumber,
   pub readonly level: Level,
   pub readonly game: Game,
   pub readonly plan: Plan,
+  pub readonly cursor: Size? = none,
   pub demo: Demo? = none,
   pub shows_help: Bool = false,
   past: List<Game> = [],
@@ -55,6 +57,12 @@ fn App.start(edit self, take level: Level) {
 }
 
 pub fn App.restart(edit self) { @start(@level) }
+
+pub fn App.open_plan(edit self) {
+  if @game.phase() is :open { @cursor = 0 }
+}
+
+pub fn App.close_plan(edit self) { @cursor = none }
 
 // Returns the best score that a game on this level has ended with.
 pub fn App.best_score(self) -> Int? { @best_scores.get(@number) }

@@ -5,13 +5,19 @@ import ./game { Move }
 import ./model { Model }
 import ./player { Grid }
 
-const letters: [Str; 3] = ["A", "B", "C"]
+pub const letters: [Str; 3] = ["A", "B", "C"]
 
 // The first of a cell's four columns, which is the same in every part of the board.
 fn column_of(cell: Int) -> Int { 16 + 4 * cell }
 
 pub fn expect_board(grid: Grid, model: Model) {
   expect_header(grid, model)
+  expect_picture(grid, model)
+  expect_preview(grid, model)
+}
+
+// Checks the line, the bridge and the gauges.
+pub fn expect_picture(grid: Grid, model: Model) {
   expect_scene(grid, model)
   for index, gauge in model.gauges() {
     title_row = grid.find_row("{letters[index]}  {gauge.name}") else panic("a gauge has no title")
@@ -19,17 +25,15 @@ pub fn expect_board(grid: Grid, model: Model) {
     expect_curve(grid, gauge, title_row + 2)
     expect_boxes(grid, model, gauge, title_row + 2)
   }
-
-  expect_preview(grid, model)
 }
 
 fn expect_header(grid: Grid, model: Model) {
   gate = if model.is_open() { "Gate closes in {model.beats_left}" } else { "Gate closed" }
-  expect grid.text(0).contains(": {model.level.title} ")
+  expect grid.text(0).contains(": {model.level.title} ") and not grid.text(0).contains("Planning")
   expect grid.text(0).ends_with(" Score {model.score()} of {model.level.target}   {gate}")
 }
 
-fn color_of(model: Model, weight: Int) -> Color {
+pub fn color_of(model: Model, weight: Int) -> Color {
   if model.is_too_heavy(weight) { :magenta } else { :yellow }
 }
 

@@ -35,7 +35,7 @@ pub fn draw(edit frame: Frame, game: Game) {
   }
 }
 
-const ruler_style = Style { dim: true, underline: true }
+pub const ruler_style = Style { dim: true, underline: true }
 
 fn put_number(edit frame: Frame, cell: Int, row: Int, number: Int, style: Style) {
   text = "{number}"
@@ -43,7 +43,7 @@ fn put_number(edit frame: Frame, cell: Int, row: Int, number: Int, style: Style)
 }
 
 // An overload is inverted too, so that it stands out with no colors.
-fn reading_style(gauge: Gauge, reading: Int) -> Style {
+pub fn reading_style(gauge: Gauge, reading: Int) -> Style {
   if reading == 0 { return Style { dim: true } }
   is_over = gauge.is_passed_by(reading)
   Style { color: curves.reading_color(gauge, reading), reverse: is_over, bold: is_over }

@@ -16,6 +16,7 @@ table Place  | keys: Str | columns: Int | rows: Int | shows: Str {
   overloaded | "aaah"    | 80           | 24        | "Overload!"
   help       | "ah?"     | 80           | 24        | "Press Enter to play"
   watching   | "ahs"     | 80           | 24        | "The known safe sequence"
+  planning   | "aht"     | 80           | 24        | "Planning"
   too_small  | "ah"      | 40           | 10        | "Make the terminal"
 }
 
@@ -47,7 +48,7 @@ data Stroke { key: u8, is_capital: Bool, then_waits: Bool }
 type Strokes = List<Stroke> where it.size <= 40
 
 test "a game goes the same way in any mix of capitals" (place: Place, strokes: Strokes) {
-  keys = "aaahhhdursnpq ?"
+  keys = "aaahhhdursnpqt ?"
   var small = player_at(place), mixed = player_at(place)
   for stroke in strokes {
     key = "{Char(keys[stroke.key % keys.size])}"
@@ -71,8 +72,14 @@ const idle_sequences: List<Text> = [
 
 test "other keys do nothing, wherever the player is" {
   symbols = List.filled_by(95, at => "{Char(u8(32 + at))}") + ["Á", "ſ"]
-  idle_keys = symbols.filter(symbol => not "ahdursnpq ?".contains(symbol.lower_ascii()))
   place = each(Place.all)
+  taken = match place {
+    :playing => "ahdursnpqt ?"
+    :planning => "qt?"
+    else => "ahdursnpq ?"
+  }
+
+  idle_keys = symbols.filter(symbol => not taken.contains(symbol.lower_ascii()))
   var player = player_at(place), untouched = player_at(place)
   for keys in idle_keys + idle_sequences {
     _ = player.press(keys)

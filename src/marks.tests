@@ -33,11 +33,13 @@ fn ascii_words(text: Str) -> List<Text> {
   text.lower_ascii().split_in(others).filter(word => not word.is_empty()).map(word => Text(word))
 }
 
-// The keys lead to the tip, the help, the safe sequence, and a warning or the end of a shift.
+// The keys lead to the tip, the help, the plan, the safe sequence, and a warning or the end of a
+// shift.
 fn colors_named(number: LevelNumber) -> List<Text> {
   var player = Player.new(level: number)
-  screens =
-    ["", "?", "?s", "saa", "h".repeat(200), "r" + "d".repeat(21)].map(keys => player.press(keys))
+  screens = ["", "?", "?t", "ts", "saa", "h".repeat(200), "r" + "d".repeat(21)].map(
+    keys => player.press(keys)
+  )
   ascii_words(screens.join(" ")).filter(word => color_words.has(word))
 }
 

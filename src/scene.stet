@@ -33,7 +33,7 @@ pub fn truck_color(weight: Weight, crossing: Bridge) -> Color {
   if can_cross_alone(weight, crossing) { :yellow } else { :magenta }
 }
 
-fn truck_label(weight: Weight, crossing: Bridge) -> Text {
+pub fn truck_label(weight: Weight, crossing: Bridge) -> Text {
   // A truck has the mark just if it can't cross alone, and it takes the place of the "t".
   claim result == if passes_a_limit_alone(weight, crossing) { "{weight}!" } else { "{weight}t" }
 

@@ -4,6 +4,8 @@ import ./demo { Demo }
 import ./game { Game }
 import ./layout { gauge_letter }
 import ./level { Level }
+import ./outlook
+import ./plan { Plan }
 import ./preview
 
 pub fn line(level: Level, game: Game) -> Run {
@@ -23,6 +25,25 @@ pub fn demo_line(demo: Demo) -> Run {
   }
 
   Run { text: "The known safe sequence: {progress}", style: Style { color: :cyan, bold: true } }
+}
+
+pub fn plan_line(level: Level, game: Game, plan: Plan) -> Run {
+  ended = outlook.ending(game, plan)
+  scores = "and scores {ended.score()} of {level.target}."
+  index = passed_gauge(ended) else return Run {
+    text: "The plan is safe, {scores}",
+    style: Style { color: :green, bold: true },
+  }
+
+  when = (ended.beat - game.beat).with_noun("beat", "beats")
+  reading = ended.reading(game.shift.bridge.gauges[index])
+  text = "The plan overloads gauge {gauge_letter(index)} in {when}, at {reading}, {scores}"
+  Run { text, style: Style { color: :yellow, bold: true } }
+}
+
+// Returns the index of the first gauge that's over its limit.
+fn passed_gauge(game: Game) -> Size? {
+  game.shift.bridge.gauges.find_where(gauge => gauge.is_passed_by(game.reading(gauge)))
 }
 
 fn warning(game: Game) -> Run? {
@@ -46,8 +67,7 @@ fn outcome(level: Level, game: Game) -> Text {
 
 fn overload(level: Level, game: Game) -> Text {
   gauges = game.shift.bridge.gauges
-  index = gauges.find_where(gauge => gauge.is_passed_by(game.reading(gauge)))
-    else panic("an overloaded game has a gauge that's over its limit")
+  index = passed_gauge(game) else panic("an overloaded game has a gauge that's over its limit")
   strain = "Gauge {gauge_letter(index)} read {game.reading(gauges[index])}"
   "{stars(level, game)} Overload! {strain}, over its limit of {gauges[index].limit}."
 }

@@ -8,6 +8,8 @@ import ./forecast
 import ./game { Game }
 import ./help
 import ./layout { screen_columns, screen_rows }
+import ./outlook
+import ./plan_table
 import ./scene
 import ./status
 
@@ -16,9 +18,10 @@ const rolling_beat = 160ms
 const demo_beat = 600ms
 
 const playing_keys =
-  "a admit, h hold, d detour, u undo, r retry, s solve, n/p level, ? help, q quit"
+  "a admit, h hold, d detour, t plan, u undo, r retry, s solve, n/p level, ? help, q quit"
 
 const ended_keys = "n next level, u undo, r retry, s solve, p previous, ? help, q quit"
+const plan_keys = "t close, ? help, q quit"
 const demo_keys = "Space pause or resume, s back to your game, q quit"
 
 // This runs again after every key or timer, so the state changes only inside a handler.
@@ -35,7 +38,13 @@ pub fn show(edit app: App) {
         ui.spacer()
       })
 
-      if app.demo is none { handle_play(edit app) } else { handle_demo(edit app) }
+      if app.demo is not none {
+        handle_demo(edit app)
+      } else if app.cursor is not none {
+        handle_plan(edit app)
+      } else {
+        handle_play(edit app)
+      }
     }
   })
 
@@ -64,12 +73,18 @@ fn handle_play(edit app: App) {
   if is_either_pressed('h', :char(' ')) { app.play(:hold) }
   if is_either_pressed('d', :down) { app.play(:detour) }
   if is_either_pressed('u', :left) { app.undo() }
+  if is_typed('t') { app.open_plan() }
   if is_typed('r') { app.restart() }
   if is_typed('s') { app.demo = Demo.new(app.level) }
   if is_typed('?') { app.shows_help = true }
   if is_typed('n') { app.change_level(1) }
   if is_typed('p') { app.change_level(-1) }
   if app.game.phase() is :clearing and ui.every("roll", rolling_beat) { app.play(:hold) }
+}
+
+fn handle_plan(edit app: App) {
+  if is_either_pressed('t', :escape) { app.close_plan() }
+  if is_typed('?') { app.shows_help = true }
 }
 
 fn handle_demo(edit app: App) {
@@ -96,27 +111,36 @@ fn board(app: App, rows: Size) {
   if app.demo is some(watched) {
     game_panels(app, watched.game, status.demo_line(watched), rows)
     key_line(demo_keys)
+  } else if app.cursor is some(cursor) {
+    pictured = outlook.picture(app.game, app.plan, cursor)
+    game_panels(app, pictured, status.plan_line(app.level, app.game, app.plan), rows)
+    key_line(plan_keys)
   } else {
     game_panels(app, app.game, status.line(app.level, app.game), rows)
     key_line(if app.game.is_over() { ended_keys } else { playing_keys })
   }
 }
 
+// While the plan is open, `game` is only a picture, so the header and the table go by the real one.
 fn game_panels(app: App, game: Game, message: Run, rows: Size) {
   gauges = game.shift.bridge.gauges.size
   (scale, gap) = spacing(gauges, rows)
   ui.column(gap: gap, () => {
-    ui.canvas(height: :fixed(1), (edit frame) => draw_header(edit frame, app, game))
+    ui.canvas(height: :fixed(1), (edit frame) => {
+      draw_header(edit frame, app, if app.cursor is none { game } else { app.game })
+    })
+
     ui.canvas(height: :fixed(scene.height), (edit frame) => scene.draw(edit frame, game))
     for index in 0..gauges {
       height = scale * curves.rows_per_scale
       ui.canvas(height: :fixed(height), (edit frame) => curves.draw(edit frame, game, index))
     }
 
-    ui.canvas(
-      height: :fixed(forecast.height(gauges)),
-      (edit frame) => forecast.draw(edit frame, game),
-    )
+    ui.canvas(height: :fixed(forecast.height(gauges)), (edit frame) => match app.cursor {
+      some(cursor) => plan_table.draw(edit frame, app.game, app.plan, cursor)
+      none => forecast.draw(edit frame, game)
+    })
+
     ui.styled_text([Run { text: " " }, message], wraps: false)
   })
 }
@@ -130,18 +154,27 @@ fn draw_header(edit frame: Frame, app: App, game: Game) {
   }
 
   best = if app.best_score() is some(score) { "Best {score}   " } else { "" }
-  figures = "  {best}Score {game.score()} of {app.level.target}   {gate.pad_end(17)} "
-  frame.put(0, 0, " Level {app.number}: {app.level.title}".pad_end(frame.columns), style)
+  mode = if app.cursor is none { "" } else { "Planning   " }
+  figures = "  {mode}{best}Score {game.score()} of {app.level.target}   {gate.pad_end(17)} "
+  var name = " Level {app.number}: {app.level.title}"
+  if app.cursor is not none {
+    room = frame.columns - figures.size
+    name = [name, " Level {app.number}"].first_where(text => text.size <= room) else ""
+  }
+
+  frame.put(0, 0, name.pad_end(frame.columns), style)
   frame.put(frame.columns - figures.size, 0, figures, style)
 }
 
-// `keys` has entries such as "a admit", with commas between them.
+// `keys` has entries such as "a admit", with commas between them. They're drawn two spaces apart,
+// or one if there's no room for that.
 fn key_line(keys: Str) {
+  padding = if keys.char_count() + 2 <= screen_columns { " " } else { "" }
   var runs = List<Run>()
   for entry in keys.split(',') {
     (key, some(label)) = entry.trim().cut(' ') else panic("each key has a label")
     runs.push(Run { text: " {key}", style: Style { color: :cyan, bold: true } })
-    runs.push(Run { text: " {label} ", style: Style { dim: true } })
+    runs.push(Run { text: " {label}{padding}", style: Style { dim: true } })
   }
 
   ui.styled_text(runs, wraps: false)

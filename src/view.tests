@@ -25,7 +25,9 @@ test "the arrows and Space do the same as the letters" {
 }
 
 test "the last line has the keys that are of use now" {
-  expect screen_after("").contains("a admit  h hold  d detour")
+  expect screen_after("")
+    .contains(" a admit h hold d detour t plan u undo r retry s solve n/p level ? help q quit")
+  expect screen_after("t").contains("t close  ? help  q quit")
   expect screen_after("aaah").contains("n next level  u undo")
   expect screen_after("s").contains("Space pause or resume")
 }
@@ -200,6 +202,6 @@ test "trucks stop rolling behind the help" {
 
 test "q quits from every screen" {
   var player = Player.new()
-  _ = player.press(each("q", "?q", "sq", "aaahq"))
+  _ = player.press(each("q", "?q", "sq", "tq", "t?q", "aaahq"))
   expect player.session.has_quit()
 }

@@ -1,0 +1,102 @@
+// Reads the open plan back from an 80-column screen, and compares it with the model.
+import extra/tui { Style }
+import ./board { color_of, expect_picture, label_of, letters, status_of }
+import ./game { Move }
+import ./model { Model }
+import ./player { Grid }
+
+// Some text between spaces, with the place and the style of its last character.
+pub data Word { text: Text, column: Int, style: Style }
+
+// Returns a row of the table, without its name. Row 0 has the beats, and row 1 has the moves.
+pub fn table_row(grid: Grid, row: Int) -> List<Word> {
+  ruler = grid.find_row("Beats ahead") else panic("there's no table")
+  var words = List<Word>(), text = ""
+  spots = grid.rows[ruler + row]
+  for column in 12..80 {
+    if spots[column].symbol == ' ' { continue }
+    text.push_char(spots[column].symbol)
+    if column == 79 or spots[column + 1].symbol == ' ' {
+      words.push(Word { text: replace(edit text, ""), column, style: spots[column].style })
+    }
+  }
+
+  words
+}
+
+fn beat_of(word: Word) -> Int { word.text.to_int() else panic("a beat isn't a number") }
+
+// Returns the beat that the cursor is on, as the table counts it.
+pub fn cursor_of(grid: Grid) -> Int {
+  [inverted] = table_row(grid, 0).filter(word => word.style.reverse) else panic("no one cursor")
+  beat_of(inverted)
+}
+
+// `moves` runs from the next beat until the gate closes, and `cursor` counts from 1.
+pub fn expect_plan(grid: Grid, model: Model, moves: [Move], cursor: Int) {
+  header = grid.text(0)
+  expect header.contains("Planning ")
+  expect header.ends_with(
+    " Score {model.score()} of {model.level.target}   Gate closes in {model.beats_left}"
+  )
+
+  models = model.planned(moves)
+  expect_picture(grid, models[cursor - 1])
+  expect_table(grid, models, moves, cursor)
+  expect status_of(grid) == verdict_for(model, moves)
+}
+
+fn expect_table(grid: Grid, models: [Model], moves: [Move], cursor: Int) {
+  ruler = table_row(grid, 0)
+  (first, last) = (beat_of(ruler[0]), beat_of(ruler[ruler.size - 1]))
+  expect ruler.map(word => beat_of(word)) == List.filled_by(ruler.size, at => first + at)
+  expect cursor_of(grid) == cursor and first >= 1
+  expect min(cursor + 10, models.size - 1) <= last < models.size
+
+  gauges = models[0].gauges()
+  top = grid.find_row("Beats ahead") else panic("there's no table")
+  for row in 1..2 + gauges.size {
+    expect grid.text(top + row, 0, 12) == if row == 1 { "Plan" } else { letters[row - 2] }
+    expect table_row(grid, row).map(word => word.column) == ruler.map(word => word.column)
+  }
+
+  for at, word in table_row(grid, 1) {
+    expect_move(word, models[first + at - 1], moves.get(first + at - 1))
+    expect word.style.reverse == (first + at == cursor)
+  }
+
+  for index, gauge in gauges {
+    for at, word in table_row(grid, 2 + index) {
+      reading = models[first + at].reading(gauge)
+      expect word.text == "{reading}" and word.style.reverse == (reading > gauge.limit)
+      expect word.style.reverse == (word.style.color is :red)
+    }
+  }
+}
+
+fn expect_move(word: Word, before: Model, move: Move?) {
+  if move is none {
+    expect word.text == "×"
+  } else if move is some(:hold) {
+    expect word.text == "."
+  } else if before.line.first() is some(weight) {
+    prefix = if move is some(:detour) { "d" } else { "" }
+    expect word.text == prefix + label_of(before, weight)
+    expect word.style.color == color_of(before, weight)
+  } else {
+    expect word.text == "?"
+  }
+}
+
+fn verdict_for(model: Model, moves: [Move]) -> Text {
+  scores = "and scores {model.ending(moves).score()} of {model.level.target}."
+  for beats, later in model.planned(moves) {
+    if later.passed_gauge() is some(index) {
+      when = if beats == 1 { "1 beat" } else { "{beats} beats" }
+      reading = later.reading(later.gauges()[index])
+      return "The plan overloads gauge {letters[index]} in {when}, at {reading}, {scores}"
+    }
+  }
+
+  "The plan is safe, {scores}"
+}
