@@ -2,6 +2,7 @@
 // nothing about the screen.
 import ./campaign { LevelNumber }
 import ./demo { Demo }
+import ./editor { Command }
 import ./game { Game, Move, heeds_limits }
 import ./level { Level }
 import ./plan { Plan }
@@ -63,6 +64,11 @@ pub fn App.open_plan(edit self) {
 }
 
 pub fn App.close_plan(edit self) { @cursor = none }
+
+pub fn App.edit_plan(edit self, command: Command) {
+  cursor = @cursor else return
+  @cursor = editor.apply(@plan, @game, cursor, command)
+}
 
 // Returns the best score that a game on this level has ended with.
 pub fn App.best_score(self) -> Int? { @best_scores.get(@number) }

@@ -81,6 +81,8 @@ test "other keys do nothing, wherever the player is" {
 
   idle_keys = symbols.filter(symbol => not taken.contains(symbol.lower_ascii()))
   var player = player_at(place), untouched = player_at(place)
+
+  // Home is one of the plan's keys, but there the cursor is already on the next beat.
   for keys in idle_keys + idle_sequences {
     _ = player.press(keys)
     expect_alike(edit player, edit untouched)

@@ -12,12 +12,16 @@ import ./scene { truck_color, truck_label }
 // Columns of the usual width line up with the preview's.
 const first_column = deck_start - 2
 
+// The table scrolls to show this many beats after the cursor.
+const look_ahead = 10
+
 pub fn draw(edit frame: Frame, game: Game, plan: Plan, cursor: Size) {
   crossing = game.shift.bridge
   marks = outlook.marks(game, plan)
   readings = crossing.gauges.map(gauge => outlook.readings(game, plan, gauge))
   width = column_width(readings)
   shown = min((frame.columns - first_column) / width, marks.size)
+  first = max(min(cursor + 1 + look_ahead, marks.size) - shown, 0)
 
   frame.put(1, 0, "Beats ahead".pad_end(first_column - 1 + shown * width), ruler_style)
   frame.put(1, 1, "Plan", Style { bold: true })
@@ -25,12 +29,10 @@ pub fn draw(edit frame: Frame, game: Game, plan: Plan, cursor: Size) {
     frame.put(11, 2 + index, layout.gauge_letter(index), Style { bold: true })
   }
 
-  for ahead in 0..shown {
-    end = first_column + (ahead + 1) * width
-    for row, run in [
-      Run { text: "{ahead + 1}", style: ruler_style },
-      label(marks[ahead], crossing),
-    ] {
+  for ahead in first..first + shown {
+    end = first_column + (ahead - first + 1) * width
+    number = Run { text: "{ahead + 1}", style: ruler_style }
+    for row, run in [number, label(marks[ahead], crossing)] {
       put_before(edit frame, end, row, if ahead == cursor { under_cursor(run) } else { run })
     }
 

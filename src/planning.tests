@@ -3,8 +3,13 @@ import ./board { status_of }
 import ./campaign { level_at }
 import ./game { Move }
 import ./model { Model }
-import ./plan_board { expect_plan }
+import ./plan_board { cursor_of, expect_plan }
 import ./player { Player }
+
+const left = "\x1b[D"
+const right = "\x1b[C"
+const home = "\x1b[H"
+const end = "\x1b[F"
 
 fn after(level: Int, keys: Str) -> Player {
   var player = Player.new(level: level)
@@ -15,6 +20,8 @@ fn after(level: Int, keys: Str) -> Player {
 fn Player.status(edit self) -> Text { status_of(@grid()) }
 
 fn Player.header(edit self) -> Text { @grid().text(0) }
+
+fn Player.cursor(edit self) -> Int { cursor_of(@grid()) }
 
 fn Player.escape(edit self) -> Text {
   @session.send_event(:key(:escape, :plain))
@@ -35,7 +42,7 @@ test "t opens the plan, and t or Esc closes it" {
 }
 
 test "the help goes back to the plan" {
-  var player = after(2, "aht")
+  var player = after(2, "aht" + right)
   before = player.screen()
   expect player.press("?").contains("Press Enter to play")
   expect player.escape() == before
@@ -70,4 +77,38 @@ test "the header drops what it has no room for, rather than cut it short" {
   expect last.header().starts_with("Level 9223372036854775807  ")
   _ = last.press("t" + "h".repeat(200) + "rt")
   expect last.header().starts_with("Planning   Best 0   Score 0 of ")
+}
+
+test "the cursor goes right through the table and back, and the picture follows it" {
+  number = each(1, 6, 8, 12)
+  level = level_at(number)
+  var player = after(number, solution_keys(number) + "rt")
+  moves = copy level.solution + List.filled(level.shift.beats - level.solution.size, Move.hold)
+  last = level.shift.beats + level.shift.bridge.length - 1
+  for cursor in 2..=last + 1 {
+    _ = player.press(right)
+    expect_plan(player.grid(), Model.new(level), moves, min(cursor, last))
+  }
+
+  for cursor in reverse 0..last {
+    _ = player.press(left)
+    expect_plan(player.grid(), Model.new(level), moves, max(cursor, 1))
+  }
+}
+
+test "End goes just past the last truck's move, and Home goes to the next beat" {
+  var player = after(2, "ahhhhdr" + "at" + end)
+  expect player.cursor() == 6
+  _ = player.press(home)
+  expect player.cursor() == 1
+}
+
+test "End is Home if there's no admit or detour ahead" {
+  var player = after(2, "aht" + right + end)
+  expect player.cursor() == 1
+}
+
+test "the plan opens on the next beat, wherever it was closed" {
+  var player = after(2, "t" + right + "tt")
+  expect player.cursor() == 1
 }

@@ -21,7 +21,7 @@ const playing_keys =
   "a admit, h hold, d detour, t plan, u undo, r retry, s solve, n/p level, ? help, q quit"
 
 const ended_keys = "n next level, u undo, r retry, s solve, p previous, ? help, q quit"
-const plan_keys = "t close, ? help, q quit"
+const plan_keys = "←→ move, t close, ? help, q quit"
 const demo_keys = "Space pause or resume, s back to your game, q quit"
 
 // This runs again after every key or timer, so the state changes only inside a handler.
@@ -83,6 +83,10 @@ fn handle_play(edit app: App) {
 }
 
 fn handle_plan(edit app: App) {
+  if ui.is_pressed(:left) { app.edit_plan(:left) }
+  if ui.is_pressed(:right) { app.edit_plan(:right) }
+  if ui.is_pressed(:home) { app.edit_plan(:home) }
+  if ui.is_pressed(:end) { app.edit_plan(:end) }
   if is_either_pressed('t', :escape) { app.close_plan() }
   if is_typed('?') { app.shows_help = true }
 }
