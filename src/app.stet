@@ -67,7 +67,7 @@ pub fn App.close_plan(edit self) { @cursor = none }
 
 pub fn App.edit_plan(edit self, command: Command) {
   cursor = @cursor else return
-  @cursor = editor.apply(@plan, @game, cursor, command)
+  @cursor = editor.apply(edit @plan, @game, cursor, command)
 }
 
 // Returns the best score that a game on this level has ended with.

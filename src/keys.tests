@@ -16,7 +16,7 @@ table Place  | keys: Str | columns: Int | rows: Int | shows: Str {
   overloaded | "aaah"    | 80           | 24        | "Overload!"
   help       | "ah?"     | 80           | 24        | "Press Enter to play"
   watching   | "ahs"     | 80           | 24        | "The known safe sequence"
-  planning   | "aht"     | 80           | 24        | "Planning"
+  planning   | "ahdaut"  | 80           | 24        | "Planning"
   too_small  | "ah"      | 40           | 10        | "Make the terminal"
 }
 
@@ -48,7 +48,7 @@ data Stroke { key: u8, is_capital: Bool, then_waits: Bool }
 type Strokes = List<Stroke> where it.size <= 40
 
 test "a game goes the same way in any mix of capitals" (place: Place, strokes: Strokes) {
-  keys = "aaahhhdursnpqt ?"
+  keys = "aaahhhdursnpqtixc ?"
   var small = player_at(place), mixed = player_at(place)
   for stroke in strokes {
     key = "{Char(keys[stroke.key % keys.size])}"
@@ -75,7 +75,7 @@ test "other keys do nothing, wherever the player is" {
   place = each(Place.all)
   taken = match place {
     :playing => "ahdursnpqt ?"
-    :planning => "qt?"
+    :planning => "ahdixcqt ?"
     else => "ahdursnpq ?"
   }
 

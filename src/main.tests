@@ -3,6 +3,7 @@ import sockets { FakeSignals }
 import system { FakeEnv, FakeLog, FakeStdin, FakeStdout }
 import unix { FakeTerminal }
 import extra/tui
+import ./player { Player }
 
 with Env = FakeEnv.new(),
   Log = FakeLog.new(),
@@ -65,6 +66,28 @@ fn last_frame() -> tui.Frame {
   var screen = tui.Pane.new(80, 24, 0)
   _ = screen.push(drawn)
   screen.frame(0)
+}
+
+test "the plan reads the same in capitals with no color, and its cursor and overloads stand out" {
+  run_as_written()
+  Env.vars["TERM"] = "xterm-256color"
+  Env.vars["NO_COLOR"] = "1"
+  Env.arguments = ["--level", "2"]
+  Stdin.after(1s, "TAHHA")
+  Stdin.after(2s, "Q")
+  expect main() == 0
+
+  var player = Player.new(level: 2)
+  frame = last_frame()
+  expect frame.text() == player.press("tahha")
+  expect frame.runs().all(row => row.all(run => run.style.color is :usual))
+
+  ruler = player.grid().find_row("Beats ahead") else panic("there's no table")
+  inverted = frame.runs()[ruler..ruler + 3].map(row => {
+    row.filter(run => run.style.reverse).map(run => Text(run.text.trim())).join(" ")
+  })
+
+  expect inverted == ["5", ".", "44 48 52 56"]
 }
 
 test "level 2 shows which trucks are too heavy, with color or without" {

@@ -13,3 +13,19 @@ pub fn Plan.next_move(self, game: Game) -> Move {
 }
 
 pub fn Plan.write(edit self, beat: Size, move: Move) { @moves[beat] = move }
+
+// The later moves come a beat later, and the last one is dropped.
+pub fn Plan.insert_hold(edit self, beat: Size) {
+  @moves.insert(beat, :hold)
+  _ = @moves.pop()
+}
+
+// The later moves come a beat sooner, and a hold fills the end.
+pub fn Plan.remove(edit self, beat: Size) {
+  _ = @moves.remove(beat)
+  @moves.push(:hold)
+}
+
+pub fn Plan.clear_from(edit self, beat: Size) {
+  for later in beat..@moves.size { @moves[later] = :hold }
+}

@@ -3,7 +3,8 @@ import ./board { status_of }
 import ./campaign { level_at }
 import ./game { Move }
 import ./model { Model }
-import ./plan_board { cursor_of, expect_plan }
+import ./outlook
+import ./plan_board { cursor_of, expect_plan, table_row }
 import ./player { Player }
 
 const left = "\x1b[D"
@@ -22,6 +23,25 @@ fn Player.status(edit self) -> Text { status_of(@grid()) }
 fn Player.header(edit self) -> Text { @grid().text(0) }
 
 fn Player.cursor(edit self) -> Int { cursor_of(@grid()) }
+
+// Returns a whole row of the table, from the next beat on, by scrolling a copy of the player's.
+fn Player.row(self, row: Int) -> List<Text> {
+  var reader = Player.new(), texts = List<Text>()
+  reader.app = @app
+  _ = reader.press(home)
+  for _ in 0..outlook.length(@app.game) {
+    grid = reader.grid()
+    at = table_row(grid, 0).find_where(word => word.style.reverse) else panic("there's no cursor")
+    texts.push(table_row(grid, row)[at].text)
+    _ = reader.press(right)
+  }
+
+  texts
+}
+
+fn Player.moves(self, count: Size) -> Text { @row(1)[..count].join(" ") }
+
+fn Player.readings(self, first: Size, last: Size) -> Text { @row(2)[first - 1..last].join(" ") }
 
 fn Player.escape(edit self) -> Text {
   @session.send_event(:key(:escape, :plain))
@@ -111,4 +131,78 @@ test "End is Home if there's no admit or detour ahead" {
 test "the plan opens on the next beat, wherever it was closed" {
   var player = after(2, "t" + right + "tt")
   expect player.cursor() == 1
+}
+
+test "sliding a truck by two beats turns an overload into a safe plan" {
+  var player = after(2, "tahha")
+  expect player.moves(5) == "4t . . 6! ." and player.readings(1, 8) == "8 16 24 44 48 52 56 28"
+  expect player.status() == "The plan overloads gauge A in 4 beats, at 44, and scores 0 of 31."
+  _ = player.press(left + "i")
+  expect player.status().starts_with("The plan overloads gauge A in 7 beats, at 44,")
+  _ = player.press("i")
+  expect player.readings(1, 10) == "8 16 24 32 24 28 32 28 36 20"
+  expect player.status() == "The plan is safe, and scores 10 of 31."
+  _ = player.press("xx")
+  expect player.readings(1, 8) == "8 16 24 44 48 52 56 28"
+  expect player.escape() == after(2, "").screen() and player.header().ends_with("closes in 25")
+}
+
+test "Space and Down write what h and d do" {
+  expect after(2, "tdd" + home + " \x1b[B").screen() == after(2, "thd").screen()
+}
+
+test "a real move takes the place of the planned one, and undo doesn't bring that back" {
+  var player = after(4, "tadahhhhahhahhha")
+  expect player.status() == "The plan is safe, and scores 21 of 21."
+  _ = player.press("tht")
+  expect player.moves(7) == "d2t 9! . . . . 4t"
+  expect player.status() == "The plan overloads gauge A in 4 beats, at 54, and scores -3 of 21."
+  _ = player.press("tut")
+  expect player.moves(2) == ". d2t"
+  _ = player.press("a")
+  expect player.status() == "The plan is safe, and scores 21 of 21."
+}
+
+test "a plan starts from the trucks on the deck, and c clears it from the cursor on" {
+  var player = after(8, "ahhahat")
+  expect player.status() == "The plan overloads gauge B in 4 beats, at 45, and scores 0 of 54."
+  screen = player.press("aahahhaahhahhahha")
+  expect player.status() == "The plan is safe, and scores 54 of 54."
+  expect ["  0 limit 52", " 26 limit 42", " 44 limit 52"].all(meter => screen.contains(meter))
+  expect player.row(4)[24] == "51"
+  _ = player.press(home + right.repeat(3) + "c")
+  expect player.moves(5) == "2t 3t . . ."
+  expect player.status() == "The plan is safe, and scores 19 of 54."
+}
+
+test "the gate's last beat takes a truck, and nothing pushes it past the gate" {
+  var player = after(1, "t" + right.repeat(16) + "a")
+  expect player.row(1)[16..18] == ["3t", "×"]
+  expect player.status() == "The plan is safe, and scores 3 of 17."
+  before = player.screen()
+  for key in "ahdixc".chars { expect player.press("{key}") == before }
+
+  _ = player.press(right.repeat(20))
+  expect player.cursor() == 30 and player.readings(30, 30) == "-3"
+  at_home = player.press(home)
+  expect player.press("i") == at_home and player.row(1)[16] == "3t"
+  _ = player.press("x" + end)
+  expect player.row(1)[15..18] == ["3t", ".", "×"] and player.cursor() == 17
+}
+
+test "a move with no truck counts as a hold, until one is freed for it" {
+  var player = after(1, "t" + "d".repeat(17) + end)
+  expect player.moves(7) == "d3t d4t d2t d5t d3t ? ?" and player.cursor() == 6
+  expect player.status() == "The plan is safe, and scores -15 of 17."
+  _ = player.press(home + "i" + right + "h")
+  expect player.moves(8) == ". . d3t d4t d2t d5t d3t ?"
+}
+
+test "numbers of four characters don't run together, and ten beats still show after the cursor" {
+  var player = after(4, "taaaaaaa")
+  expect player.moves(7) == "2t 9! 4t 6! 5t 7! ?" and player.screen().contains("170 limit 40")
+  expect player.screen().contains("  -30  -72 -100  -97 ")
+  expect player.readings(11, 14) == "-30 -72 -100 -97"
+  moves = List.filled(7, Move.admit) + List.filled(12, Move.hold)
+  expect_plan(player.grid(), Model.new(level_at(4)), moves, 8)
 }

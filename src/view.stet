@@ -21,7 +21,7 @@ const playing_keys =
   "a admit, h hold, d detour, t plan, u undo, r retry, s solve, n/p level, ? help, q quit"
 
 const ended_keys = "n next level, u undo, r retry, s solve, p previous, ? help, q quit"
-const plan_keys = "←→ move, t close, ? help, q quit"
+const plan_keys = "←→ move, a/h/d write, i insert, x remove, c clear, t close, ? help, q quit"
 const demo_keys = "Space pause or resume, s back to your game, q quit"
 
 // This runs again after every key or timer, so the state changes only inside a handler.
@@ -87,6 +87,12 @@ fn handle_plan(edit app: App) {
   if ui.is_pressed(:right) { app.edit_plan(:right) }
   if ui.is_pressed(:home) { app.edit_plan(:home) }
   if ui.is_pressed(:end) { app.edit_plan(:end) }
+  if is_typed('a') { app.edit_plan(:write(:admit)) }
+  if is_either_pressed('h', :char(' ')) { app.edit_plan(:write(:hold)) }
+  if is_either_pressed('d', :down) { app.edit_plan(:write(:detour)) }
+  if is_typed('i') { app.edit_plan(:insert) }
+  if is_typed('x') { app.edit_plan(:remove) }
+  if is_typed('c') { app.edit_plan(:clear) }
   if is_either_pressed('t', :escape) { app.close_plan() }
   if is_typed('?') { app.shows_help = true }
 }
