@@ -70,6 +70,15 @@ pub fn App.edit_plan(edit self, command: Command) {
   @cursor = editor.apply(edit @plan, @game, cursor, command)
 }
 
+// Closes the plan, and really makes the moves before its cursor, while there's a decision left.
+pub fn App.play_plan(edit self) {
+  cursor = @cursor.take() else return
+  for _ in 0..cursor {
+    if @game.phase() is not :open { break }
+    @play(@plan.next_move(@game))
+  }
+}
+
 // Returns the best score that a game on this level has ended with.
 pub fn App.best_score(self) -> Int? { @best_scores.get(@number) }
 

@@ -206,3 +206,55 @@ test "numbers of four characters don't run together, and ten beats still show af
   moves = List.filled(7, Move.admit) + List.filled(12, Move.hold)
   expect_plan(player.grid(), Model.new(level_at(4)), moves, 8)
 }
+
+test "Enter makes a winning plan's moves, and undo takes back the last" {
+  var player = after(3, "tahaahhhahhhhha")
+  screen = player.screen()
+  expect player.cursor() == 15 and player.readings(15, 25) == "28 27 26 36 27 18 24 20 30 40 30"
+  trucks = screen.words().filter(word => word.ends_with("▙")).map(word => Text(word))
+  expect trucks.join("") == "5t▙7!▙2t▙3t▙6!▙"
+  expect not screen.contains("Next in line") and screen.contains(" 27 limit 40")
+  expect player.header().ends_with("Score 0 of 23   Gate closes in 19")
+  expect player.status() == "The plan is safe, and scores 23 of 23."
+
+  expect player.press("\r").contains("rolling across")
+  expect player.wait(14, 160ms).contains("Best 23   Score 23 of 23")
+  expect player.press("u").contains(" 39 limit 40") and player.header().ends_with("closes in 6")
+  _ = player.press("t")
+  expect player.moves(7) == "5t . . . . . ×"
+}
+
+test "Enter stops at an overload, and the plan lasts until the level changes" {
+  var player = after(4, "taaaaaaa")
+  expect player.status().starts_with("The plan overloads gauge A in 3 beats, at 56,")
+  ended = player.press("\r")
+  expect player.app.game.beat == 3 and player.status().contains("Overload! Gauge A read 56")
+  expect player.press("t") == ended
+  _ = player.press("rt")
+  expect player.moves(7) == "2t 9! 4t 6! 5t 7! ?"
+  _ = player.press("tnpt")
+  expect player.row(1)[..19] == List.filled(19, Text("."))
+}
+
+test "a detour that comes after the overload costs nothing" {
+  var player = after(4, "taadd")
+  expect player.moves(4) == "2t 9! d4t d6!"
+  expect player.status() == "The plan overloads gauge A in 3 beats, at 48, and scores -3 of 21."
+  expect player.press("\r").contains("Score -3 of 21")
+}
+
+test "Enter makes only the moves before the cursor, and undo takes them back one by one" {
+  var player = after(2, "tahda" + left + "\r")
+  for made in ["ahd", "ah", "a", ""] {
+    expect player.screen() == after(2, made).screen()
+    _ = player.press("u")
+  }
+
+  expect player.press("t\r") == after(2, "").screen()
+}
+
+test "Enter leaves the last trucks to roll on, however far ahead the cursor is" {
+  var player = after(1, "t" + each("hhhhhhhhhhhhhhhha", "ddddaa") + right.repeat(30) + "\r")
+  expect player.screen().contains("× 3t▙")
+  expect player.status() == "The last trucks are rolling across."
+}

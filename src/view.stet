@@ -21,7 +21,10 @@ const playing_keys =
   "a admit, h hold, d detour, t plan, u undo, r retry, s solve, n/p level, ? help, q quit"
 
 const ended_keys = "n next level, u undo, r retry, s solve, p previous, ? help, q quit"
-const plan_keys = "←→ move, a/h/d write, i insert, x remove, c clear, t close, ? help, q quit"
+
+const plan_keys =
+  "←→ move, a/h/d write, i insert, x remove, c clear, Enter play, t close, ? help, q quit"
+
 const demo_keys = "Space pause or resume, s back to your game, q quit"
 
 // This runs again after every key or timer, so the state changes only inside a handler.
@@ -93,6 +96,7 @@ fn handle_plan(edit app: App) {
   if is_typed('i') { app.edit_plan(:insert) }
   if is_typed('x') { app.edit_plan(:remove) }
   if is_typed('c') { app.edit_plan(:clear) }
+  if ui.is_pressed(:enter) { app.play_plan() }
   if is_either_pressed('t', :escape) { app.close_plan() }
   if is_typed('?') { app.shows_help = true }
 }
