@@ -79,17 +79,32 @@ test "the board is right when the gate closes on a line of trucks" {
 
 // `play_on` follows the level's solution for a few beats, so that random games get far, and
 // `hold_out` holds until the shift is over.
-type Action = move(Move) | play_on | hold_out | undo | retry | next_level | previous_level
+pub type Action = move(Move) | play_on | hold_out | undo | retry | next_level | previous_level
 type Actions = List<Action> where it.size <= 30
-type StartingLevel = Int where 1 <= it <= last_level
+pub type StartingLevel = Int where 1 <= it <= last_level
 
-// `past` has the model as it was before each decision.
-data Visit { number: Int, model: Model, past: List<Model> = [], best: Map<Int, Int> = Map() }
+// `past` has the model as it was before each decision. `plan` has the moves by the beats that are
+// left before the gate closes, and any that it lacks is a hold.
+pub data Visit {
+  number: Int,
+  model: Model,
+  past: List<Model> = [],
+  best: Map<Int, Int> = Map(),
+  plan: Map<Int, Move> = Map(),
+}
 
 fn Visit.play(edit self, edit player: Player, move: Move) {
   player.session.send_keys(move.name[..1])
+  @make(move)
+}
+
+pub fn Visit.make(edit self, move: Move) {
   if not @model.allows(move) { return }
-  if @model.is_open() { @past.push(@model) }
+  if @model.is_open() {
+    @past.push(@model)
+    @plan[@model.beats_left] = move
+  }
+
   @model.advance(move)
   if not @model.allows(:hold) {
     @best[@number] = max(@best.get(@number) else @model.score(), @model.score())
@@ -97,10 +112,11 @@ fn Visit.play(edit self, edit player: Player, move: Move) {
 }
 
 fn Visit.start(edit self, number: Int) {
+  if number != @number { @plan = Map() }
   (@number, @model, @past) = (number, Model.new(level_at(number)), [])
 }
 
-fn Visit.act(edit self, edit player: Player, action: Action) {
+pub fn Visit.act(edit self, edit player: Player, action: Action) {
   match action {
     :move(move) => @play(edit player, move)
     :play_on => for _ in 0..8 {
@@ -127,19 +143,23 @@ fn Visit.act(edit self, edit player: Player, action: Action) {
   }
 }
 
+pub fn Visit.expect_shown(self, edit player: Player) {
+  expect_screen(edit player, @model)
+  header = player.grid().text(0)
+  expect header.starts_with("Level {@number}: ")
+  if @best.get(@number) is some(score) {
+    expect header.contains(" Best {score} ")
+  } else {
+    expect not header.contains("Best")
+  }
+}
+
 fn expect_visit(start: Int, actions: [Action], rows: Int = 24) {
   var player = Player.new((80, rows), start)
   var visit = Visit { number: start, model: Model.new(level_at(start)) }
   for action in actions {
     visit.act(edit player, action)
-    expect_screen(edit player, visit.model)
-    header = player.grid().text(0)
-    expect header.starts_with("Level {visit.number}: ")
-    if visit.best.get(visit.number) is some(score) {
-      expect header.contains(" Best {score} ")
-    } else {
-      expect not header.contains("Best")
-    }
+    visit.expect_shown(edit player)
   }
 }
 
