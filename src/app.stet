@@ -7,6 +7,8 @@ import ./game { Game, Move, heeds_limits }
 import ./level { Level }
 import ./plan { Plan }
 
+pub type HelpPage = playing | planning
+
 // `past` has the game as it was before each of the player's decisions. A `demo` has a game of
 // its own, so watching one changes neither the player's game nor a best score. There's a
 // `cursor` while the plan is open, which is 0 on the next beat.
@@ -17,7 +19,7 @@ pub type App {
   pub readonly plan: Plan,
   pub readonly cursor: Size? = none,
   pub demo: Demo? = none,
-  pub shows_help: Bool = false,
+  pub help: HelpPage? = none,
   past: List<Game> = [],
   best_scores: Map<LevelNumber, Int> = Map(),
 }

@@ -1,9 +1,9 @@
-import ./player { Player }
+import ./player { Player, end, home, left, right }
 
 // Returns the help's words as the smallest screen shows them, without its border.
-fn shown_help() -> Text {
+fn shown_help(keys: Str = "?") -> Text {
   var player = Player.new()
-  lines = player.press("?").lines().filter(line => line.contains("│")).map(line => Text(line))
+  lines = player.press(keys).lines().filter(line => line.contains("│")).map(line => Text(line))
   lines.join(" ").replace("│", " ").words().map(word => Text(word)).join(" ")
 }
 
@@ -16,7 +16,8 @@ fn shows(keys: Str, text: Str) -> Bool { screen_after(keys).contains(text) }
 
 fn does_the_same(keys: Str, others: Str) -> Bool { screen_after(keys) == screen_after(others) }
 
-// Everything that the help says, in order, each with whether playing level 1 bears it out.
+// Everything that the help's first page says, in order, each with whether playing level 1 bears it
+// out.
 fn statements() -> List<(Text, Bool)> {
   roll_off = "h".repeat(14)
   [
@@ -29,6 +30,7 @@ fn statements() -> List<(Text, Bool)> {
       "d Down send it on a detour, which costs 3 points",
       shows("d", "Score -3 of") and does_the_same("d", "\x1b[B"),
     ),
+    ("t plan several moves before you make them", shows("taha", "Plan           3t   .  4t")),
     ("u Left undo.", does_the_same("ahu", "a") and does_the_same("ah\x1b[D", "a")),
     (
       "Or r to retry, n and p to change the level",
@@ -63,13 +65,85 @@ fn statements() -> List<(Text, Bool)> {
       "The table shows what each gauge will read, beat by beat, if you admit or hold now and nothing else enters.",
       shows("a", "If admit  A    20  34") and shows("aah", " 34 limit"),
     ),
+    (
+      "Right: how to plan",
+      shows("?" + right, "opens the plan") and does_the_same("?" + right, "t?"),
+    ),
     ("Press Enter to play (q quits)", does_the_same("?\r", "")),
   ]
 }
 
+// The same, for its second page.
+fn planning_statements() -> List<(Text, Bool)> {
+  on_last_beat = "t" + right.repeat(16) + "a" + home
+  [
+    (
+      "t opens the plan, and t or Esc closes it.",
+      shows("t", "Planning") and does_the_same("tt", "") and does_the_same("t\x1b", ""),
+    ),
+    ("Only Enter makes real moves.", does_the_same("tahdixct", "") and does_the_same("ta\r", "a")),
+    (
+      "Left Right move the cursor",
+      does_the_same("t" + right + "a", "tha") and does_the_same("th" + left + "a", "ta"),
+    ),
+    (
+      "Home End go to the next beat, or just past the last truck's move",
+      does_the_same("thh" + home, "t") and does_the_same("tahahh" + end, "taha"),
+    ),
+    ("a h d write an admit, a hold or a detour, and step right", shows("tahd", " 3t   . d4t ")),
+    (
+      "i insert a hold, if the gate's last beat is a hold",
+      does_the_same("ta" + home + "i", "tha" + home)
+        and does_the_same(on_last_beat + "i", on_last_beat),
+    ),
+    (
+      "x remove the move, so later ones come a beat sooner",
+      does_the_same("tdha" + home + "x", "tha" + home),
+    ),
+    (
+      "c turn the moves from the cursor on into holds",
+      does_the_same("tada" + left + left + "c", "ta"),
+    ),
+    (
+      "Enter close the plan, and make the moves before the cursor",
+      does_the_same("tada" + left + "\r", "ad"),
+    ),
+    (
+      "In the Plan row, 4t is an admit, d4t a detour and . a hold.",
+      shows("taah", " 3t  4t   . ") and shows("tad", " 3t d4t "),
+    ),
+    (
+      "A move with no truck left is ?, and counts as a hold.",
+      shows("tdddddd", " d3t   ? ") and shows("tdddddd", "scores -15 of"),
+    ),
+    (
+      "× is after the gate has closed.",
+      shows("h".repeat(16) + "t", "Plan            .   ×") and shows("h".repeat(17), "Shift over"),
+    ),
+    (
+      "Under each move is what the gauges would read after it.",
+      shows("taa", "A     6  20  34") and shows("aa", " 20 limit"),
+    ),
+    (
+      "The bridge shows how things would stand just before the cursor's move.",
+      shows("taaa" + left, "● 4t▙ 3t▙"),
+    ),
+    (
+      "The line under the table judges the whole plan.",
+      shows("taa" + home, "overloads gauge A in 4 beats"),
+    ),
+    (
+      "Your real moves are written into the plan, and undo and retry keep it.",
+      ["adrt", "aduut"].all(keys => does_the_same(keys, "tad" + home)),
+    ),
+    ("Left: how to play", does_the_same("t?" + left, "?")),
+    ("Press Enter to play (q quits)", does_the_same("?" + right + "\r", "")),
+  ]
+}
+
 test "the help says nothing but what the game does" {
-  said = statements()
-  expect shown_help() == said.map(((words, _)) => words).join(" ")
+  (keys, said) = each(("?", statements()), ("t?", planning_statements()))
+  expect shown_help(keys) == said.map(((words, _)) => words).join(" ")
   expect said.filter(((_, is_true)) => not is_true).map(((words, _)) => words) == []
 }
 

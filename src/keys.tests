@@ -15,6 +15,7 @@ table Place  | keys: Str | columns: Int | rows: Int | shows: Str {
   finished   | "ddddddd" | 80           | 24        | "Shift over"
   overloaded | "aaah"    | 80           | 24        | "Overload!"
   help       | "ah?"     | 80           | 24        | "Press Enter to play"
+  plan_help  | "aht?"    | 80           | 24        | "opens the plan"
   watching   | "ahs"     | 80           | 24        | "The known safe sequence"
   planning   | "ahdaut"  | 80           | 24        | "Planning"
   too_small  | "ah"      | 40           | 10        | "Make the terminal"

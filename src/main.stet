@@ -36,7 +36,7 @@ fn run_on_screen(edit app: App) -> ui.Ending {
 fn main() -> u8 {
   options = cli.read<Options>("wave-them-on") catch e { return cli.report(e) }
   var app = App.new(options.level)
-  app.shows_help = options.level == 1
+  if options.level == 1 { app.help = :playing }
   ending = run_on_screen(edit app) catch e {
     return io.report(1, "wave-them-on: can't use the terminal: {e}")
   }

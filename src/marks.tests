@@ -37,7 +37,7 @@ fn ascii_words(text: Str) -> List<Text> {
 // shift.
 fn colors_named(number: LevelNumber) -> List<Text> {
   var player = Player.new(level: number)
-  screens = ["", "?", "?t", "ts", "saa", "h".repeat(200), "r" + "d".repeat(21)].map(
+  screens = ["", "?", "?t", "?", "?ts", "saa", "h".repeat(200), "r" + "d".repeat(21)].map(
     keys => player.press(keys)
   )
   ascii_words(screens.join(" ")).filter(word => color_words.has(word))

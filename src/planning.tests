@@ -5,12 +5,7 @@ import ./game { Move }
 import ./model { Model }
 import ./outlook
 import ./plan_board { cursor_of, expect_plan, table_row }
-import ./player { Player }
-
-const left = "\x1b[D"
-const right = "\x1b[C"
-const home = "\x1b[H"
-const end = "\x1b[F"
+import ./player { Player, end, home, left, right }
 
 fn after(level: Int, keys: Str) -> Player {
   var player = Player.new(level: level)

@@ -5,6 +5,11 @@ import ./app { App }
 import ./campaign { LevelNumber }
 import ./view
 
+pub const left = "\x1b[D"
+pub const right = "\x1b[C"
+pub const home = "\x1b[H"
+pub const end = "\x1b[F"
+
 pub data Player { app: App, session: ui.Session }
 
 pub fn Player.new(size: (Int, Int) = (80, 24), level: LevelNumber = 1) -> Player {

@@ -1,7 +1,7 @@
 // What the screen shows, and what each key does.
 import extra/term_ui as ui
 import extra/tui { Frame, Key, Run, Style }
-import ./app { App }
+import ./app { App, HelpPage }
 import ./curves
 import ./demo { Demo }
 import ./forecast
@@ -32,8 +32,8 @@ pub fn show(edit app: App) {
   ui.with_size((columns, rows) => {
     if columns < screen_columns or rows < screen_rows {
       ui.text("Make the terminal at least {screen_columns} by {screen_rows}, or press q to quit.")
-    } else if app.shows_help {
-      help_dialog(edit app)
+    } else if app.help is some(page) {
+      help_dialog(edit app, page)
     } else {
       ui.row(() => {
         ui.spacer()
@@ -61,10 +61,12 @@ fn is_typed(symbol: Char) -> Bool {
 
 fn is_either_pressed(letter: Char, other: Key) -> Bool { is_typed(letter) or ui.is_pressed(other) }
 
-fn help_dialog(edit app: App) {
+fn help_dialog(edit app: App, page: HelpPage) {
   ui.dialog("help", "Wave Them onto the Bridge", width: :fixed(76), gap: 1, () => {
-    help.show()
-    if is_either_pressed(' ', :enter) or is_either_pressed('?', :escape) { app.shows_help = false }
+    help.show(page)
+    if ui.is_pressed(:left) { app.help = :playing }
+    if ui.is_pressed(:right) { app.help = :planning }
+    if is_either_pressed(' ', :enter) or is_either_pressed('?', :escape) { app.help = none }
 
     // A dialog takes every key.
     if is_typed('q') { ui.quit() }
@@ -79,7 +81,7 @@ fn handle_play(edit app: App) {
   if is_typed('t') { app.open_plan() }
   if is_typed('r') { app.restart() }
   if is_typed('s') { app.demo = Demo.new(app.level) }
-  if is_typed('?') { app.shows_help = true }
+  if is_typed('?') { app.help = :playing }
   if is_typed('n') { app.change_level(1) }
   if is_typed('p') { app.change_level(-1) }
   if app.game.phase() is :clearing and ui.every("roll", rolling_beat) { app.play(:hold) }
@@ -98,7 +100,7 @@ fn handle_plan(edit app: App) {
   if is_typed('c') { app.edit_plan(:clear) }
   if ui.is_pressed(:enter) { app.play_plan() }
   if is_either_pressed('t', :escape) { app.close_plan() }
-  if is_typed('?') { app.shows_help = true }
+  if is_typed('?') { app.help = :planning }
 }
 
 fn handle_demo(edit app: App) {
