@@ -44,6 +44,7 @@ test "it agrees with the model, from any beat of any plan" (number: StartingLeve
   while model.is_open() {
     moves = plan.moves[game.beat..]
     for gauge in model.gauges() {
+      expect comes_true(game, plan, gauge)
       expect readings(game, plan, gauge)
         == model.planned(moves)[1..].map(later => later.reading(gauge))
     }
