@@ -6,6 +6,7 @@ import ./editor { Command }
 import ./game { Game, Move, heeds_limits }
 import ./level { Level }
 import ./plan { Plan }
+import ./planned { follows }
 
 pub type HelpPage = playing | planning
 
@@ -28,6 +29,7 @@ pub type App {
   claim every earlier in @past { identical(earlier.shift, @level.shift) }
   // The player's game never goes on past a beat at which a gauge was over its limit.
   claim heeds_limits(@game) and every earlier in @past { heeds_limits(earlier) }
+  claim @plan.moves.size == @level.shift.beats
 
 pub fn App.new(number: LevelNumber) -> App {
   first = campaign.level_at(number)
@@ -53,29 +55,52 @@ pub fn App.undo(edit self) {
   if @past.pop() is some(earlier) { @game = earlier }
 }
 
-fn App.start(edit self, take level: Level) {
-  @game = Game.new(level.shift)
-  @level = level
+pub fn App.restart(edit self) {
+  @game = Game.new(@level.shift)
   @past.clear()
 }
 
-pub fn App.restart(edit self) { @start(@level) }
+// Nothing but the plan and its cursor is different.
+spec fn is_same_but_for_plan(after: App, before: App) -> Bool {
+  identical((after.number, after.level, after.game), (before.number, before.level, before.game))
+    and identical((after.past, after.best_scores), (before.past, before.best_scores))
+}
 
 pub fn App.open_plan(edit self) {
+  claim is_same_but_for_plan(self, old self) and @plan == old @plan
+
   if @game.phase() is :open { @cursor = 0 }
 }
 
-pub fn App.close_plan(edit self) { @cursor = none }
+pub fn App.close_plan(edit self) {
+  claim is_same_but_for_plan(self, old self) and @plan == old @plan
+
+  @cursor = none
+}
 
 pub fn App.edit_plan(edit self, command: Command) {
+  claim is_same_but_for_plan(self, old self)
+
   cursor = @cursor else return
   @cursor = editor.apply(edit @plan, @game, cursor, command)
 }
 
 // Closes the plan, and really makes the moves before its cursor, while there's a decision left.
 pub fn App.play_plan(edit self) {
+  claim @cursor is none and @plan == old @plan and follows(@game, old @game, @plan.moves)
+
+  // Each move is a decision that undo can take back, and only running out of those stops it short.
+  claim @past.size - old @past.size == @game.beat - old @game.beat
+  claim if old @cursor is some(cursor) {
+    made = @game.beat - old @game.beat
+    made == cursor or (made < cursor and @game.phase() is not :open)
+  }
+
   cursor = @cursor.take() else return
-  for _ in 0..cursor {
+  for made in 0..cursor {
+    invariant @cursor is none and @plan == old @plan and follows(@game, old @game, @plan.moves)
+    invariant @game.beat == old @game.beat + made and @past.size == old @past.size + made
+
     if @game.phase() is not :open { break }
     @play(@plan.next_move(@game))
   }
@@ -87,8 +112,6 @@ pub fn App.best_score(self) -> Int? { @best_scores.get(@number) }
 // Starts the level that's this many after the current one, if there is one.
 pub fn App.change_level(edit self, step: Int) {
   sum = @number.checked_add(step) else return
-  @number = LevelNumber.of(sum) else return
-  next = campaign.level_at(@number)
-  @plan = Plan.new(next.shift)
-  @start(next)
+  number = LevelNumber.of(sum) else return
+  self = App { ..App.new(number), best_scores: @best_scores }
 }
