@@ -1,6 +1,6 @@
 // Plans by the keys, and checks examples of what the screen then shows.
 import ./board { status_of }
-import ./campaign { level_at }
+import ./campaign { LevelNumber, level_at }
 import ./game { Move }
 import ./model { Model }
 import ./outlook
@@ -253,3 +253,20 @@ test "Enter leaves the last trucks to roll on, however far ahead the cursor is" 
   expect player.screen().contains("× 3t▙")
   expect player.status() == "The last trucks are rolling across."
 }
+
+// The first plan is the safe sequence, and the second puts every truck on at once.
+fn expect_room_for_plans(number: LevelNumber) {
+  level = level_at(number)
+  (model, beats) = (Model.new(level), level.shift.beats)
+  var player = after(number, "t" + solution_keys(number))
+  moves = copy level.solution + List.filled(beats - level.solution.size, Move.hold)
+  expect_plan(player.grid(), model, moves, level.solution.size + 1)
+  _ = player.press(home + "a".repeat(beats) + end)
+  expect_plan(player.grid(), model, List.filled(beats, Move.admit), model.line.size + 1)
+}
+
+test "the plan fits the screen with the longest line, and on the last level" {
+  expect_room_for_plans(each(103, Int.max_value()))
+}
+
+test "the plan fits the screen on any level" (number: LevelNumber) { expect_room_for_plans(number) }

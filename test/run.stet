@@ -33,6 +33,10 @@ fn main() {
   wait_for(terminal, edit screen, "Gate closes in 16")
   terminal.add("HHHaaHhHAA".bytes)
   wait_for(terminal, edit screen, "Shift over: 17t delivered")
+  terminal.add("rt".bytes)
+  wait_for(terminal, edit screen, "The plan is safe, and scores 17 of 17.")
+  terminal.add("\x1b[F\r".bytes)
+  wait_for(terminal, edit screen, "Shift over: 17t delivered")
   terminal.add("q".bytes)
 
   // Read to the end, since it can't end while the terminal's buffer is full.
