@@ -17,6 +17,7 @@ their numbers, so they're the same for everyone.
 | `a` or Right | Admit the truck at the gate |
 | `h` or Space | Hold it for a beat |
 | `d` or Down | Send it on a detour, for 3 points |
+| `t` | Open the plan |
 | `u` or Left | Undo |
 | `r` | Retry the level |
 | `n`, `p` | Go to the next or previous level |
@@ -33,6 +34,28 @@ Under the bridge is each gauge's influence line. A hill strains the gauge and a 
 boxes are what each truck adds, and their sum is the reading. Under those, the preview has each
 gauge's readings for the beats ahead, if you admit or hold now and nothing else enters.
 
+## Planning
+The preview can't show a companion that hasn't entered yet. The plan can: it has a move for each beat
+until the gate closes, and its table takes the preview's place. The bridge shows how things would
+stand just before the cursor's move, and the status says how the whole plan would end. Your real
+moves are written into it too, so after an undo or a retry, a failed attempt is there to mend.
+
+| Key | What it does in the plan |
+|-|-|
+| Left, Right | Move the cursor |
+| Home | Go to the next beat |
+| End | Go just past the last admit or detour ahead, or Home if there's none |
+| `a`, `h` or Space, `d` or Down | Write an admit, a hold or a detour, and step right |
+| `i` | Insert a hold, so the moves from there on come a beat later |
+| `x` | Remove the move, so later ones come a beat sooner, and a hold fills the end |
+| `c` | Turn the moves from the cursor on into holds |
+| Enter | Close the plan, and really make the moves before the cursor |
+| `t` or Esc | Close the plan |
+
+The Plan row has `4t` or `6!` for an admit, `d4t` or `d6!` for a detour, `.` for a hold, `?` for a
+move that has no truck left, and `×` once the gate has closed. Under each move are the gauges'
+readings after it.
+
 ## What's proved
 The proofs are about the game's own figures, on any bridge. They stop short of the screen.
 
@@ -43,11 +66,20 @@ The proofs are about the game's own figures, on any bridge. They stop short of t
   game lasts. Past an overload, the preview's readings are still those exact sums.
 - The warning finds the soonest overload that holding leads to, and a gauge that's passed then. If
   it finds none in a game that's still going, holding never overloads the bridge.
+- The plan's readings are the exact sums for the trucks that it lets on, in line order, even past an
+  overload. Its picture has just those trucks, and the rest of the line.
+- If you make the plan's moves, each is allowed, the gauges read what it said, and the shift ends on
+  the beat that it said, in the way that it said and with that score. Putting that into the status's
+  words, and choosing which gauge to name, are only tested.
+- Enter makes the plan's moves before the cursor, and stops short only when no decision is left. It
+  leaves the plan as it was.
+- Opening, editing and closing the plan change nothing in the game, the level, what undo goes back to
+  or the best scores. That the plan's keys do nothing else is only tested.
 - A game starts with the whole line waiting. Each move takes one beat, which moves every truck one
   cell. No two trucks share a cell, and no freight is lost or counted twice.
-- No move is taken once a gauge is over its limit. Until then, you can make any move while the gate
-  has time and a truck, and the trucks on the deck can always roll on. The shift is over just when
-  no move is left.
+- No real move is taken once a gauge is over its limit. Until then, you can make any move while the
+  gate has time and a truck, and the trucks on the deck can always roll on. The shift is over just
+  when no move is left.
 - The score is the freight that's across, less 3 for each detour.
 - The label that's chosen for a truck is its weight and `!` if it would pass a limit by itself, and
   its weight and `t` otherwise. Its color is purple just if it has that mark. Drawing them is only
@@ -78,6 +110,11 @@ hundred levels and on a sample of the rest.
   model in random play. That `s` shows the current level's sequence, its pace, the help and waiting
   in a small terminal are tested by examples. Each capital is compared with its small letter on each
   kind of screen, and in random play.
+- **The plan.** What each of its keys does, and what real moves, undo, retry and a change of level
+  do to it, are compared with a plain model in random play. So is its screen: the Plan row, the
+  readings, the cursor, the scrolling, the picture and the status. Other tests read a plan off the
+  screen, make its moves by hand and by Enter, and check that it comes true. The cursor and the
+  overloads are checked under `NO_COLOR` on level 2.
 - **The levels.** Reading a sequence's steps as trucks and moves, the levels' spare beats, that they
   need companions, that a number always gives the same one, and the shapes of the influence lines.
 - **What the game tells you.** Each tip is checked against its level, and each statement of the help
