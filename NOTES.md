@@ -1,9 +1,10 @@
 # Notes
 
 ## Open question
-- Is a planned move that has no truck left, shown as `?`, a hold for the plan's keys too? The ticket
-  says that it "counts as a hold", so for now it is: End doesn't go past it, and `i` can push one off
-  the gate's last beat. Otherwise it stays in the plan, and gets a truck if one is freed.
+- What if the last trucks would overload a gauge as they roll? The ticket says that Enter "takes them
+  across", and that leaving mustn't leave them out, but rules 4, 5 and 9 end the shift at an overload.
+  So for now both stop there, as waiting does: the shift counts, with the freight that's across by
+  then, and a truck that's still on the deck scores nothing.
 
 ## Rules that must always hold
 1. A gauge shows exactly the sum of each truck's weight times the influence where it stands.
@@ -18,6 +19,9 @@
 9. The plan never lies: if I make its moves, by hand or by Enter, the gauges read what it said, and
    the shift ends as it said, with that score.
 10. Until I press Enter, planning changes nothing in my game or my best scores.
+11. A level's best score never goes down.
+12. Skipping the wait isn't a decision: it leaves my plan alone, and one undo still goes back to
+    before my last decision.
 
 ## Other rules
 - The gate closes after a set number of beats, and trucks that are still in line score nothing.
@@ -33,7 +37,14 @@
 - There's a star for each third of the target, even after an overload. No level is locked.
 - Once the gate has closed or the line is empty, the trucks on the deck roll on by themselves. They
   can still overload a gauge, and they still score.
-- Undo is free, and goes back to before the last decision, even after the shift has ended.
+- While the last trucks roll, Enter ends the shift at once, just as waiting would. It does nothing
+  else in the game, and nothing in the safe sequence. An Enter that makes a plan's moves or closes the
+  help doesn't skip as well.
+- Leaving by `n`, `p` or `r` while they roll counts the score that waiting would give toward the best
+  of the level that's left, and shows no result. Leaving with a decision to make records nothing.
+- `p` on the first level and `n` on the last do nothing, so the trucks roll on.
+- Undo is free, and goes back to before the last decision, even after the shift has ended. While the
+  last trucks roll, it records no score.
 - Best scores last until the program ends. Nothing is saved.
 - While there's a decision to make, a warning counts down to the soonest overload that holding leads
   to. If several gauges are passed on one beat, it and the overload message name the first of them.
@@ -45,6 +56,9 @@
 - In a terminal that's too small, the game waits, and takes no moves.
 - The plan has a move for each beat until the gate closes, all holds at first. Trucks take its admits
   and detours in line order, and one that has no truck left counts as a hold.
+- A planned move that has no truck left, shown as `?`, is a hold for the plan's keys too: End doesn't
+  go past it, and `i` can push it off the gate's last beat. Otherwise it stays in the plan, and gets a
+  truck if one is freed.
 - Each real decision is written into the plan at its beat. Rolling on isn't a decision. Undo and
   retry leave the plan alone, and changing the level starts a new one.
 - The plan opens only while there's a decision to make, with its cursor on the next beat. `u`, `r`,
