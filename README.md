@@ -18,6 +18,7 @@ their numbers, so they're the same for everyone.
 | `h` or Space | Hold it for a beat |
 | `d` or Down | Send it on a detour, for 3 points |
 | `t` | Open the plan |
+| Enter | Skip the wait while the last trucks roll across |
 | `u` or Left | Undo |
 | `r` | Retry the level |
 | `n`, `p` | Go to the next or previous level |

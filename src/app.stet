@@ -51,6 +51,11 @@ pub fn App.play(edit self, move: Move) {
   }
 }
 
+// If the last trucks are rolling, ends the shift just as waiting would, even in an overload.
+pub fn App.skip_wait(edit self) {
+  while @game.phase() is :clearing { @play(:hold) }
+}
+
 pub fn App.undo(edit self) {
   if @past.pop() is some(earlier) { @game = earlier }
 }

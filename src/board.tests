@@ -170,7 +170,9 @@ pub fn expect_status(grid: Grid, model: Model) { expect status_of(grid) == statu
 
 fn status_for(model: Model) -> Text {
   if model.is_open() { return warning_for(model) else model.level.tip }
-  if model.allows(:hold) { return "The last trucks are rolling across." }
+  if model.allows(:hold) {
+    return "The last trucks are rolling across. Enter skips the wait."
+  }
 
   earned = (3 * model.score() / model.level.target).clamp(0, 3)
   stars = "★".repeat(earned) + "☆".repeat(3 - earned)

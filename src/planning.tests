@@ -251,7 +251,7 @@ test "Enter makes only the moves before the cursor, and undo takes them back one
 test "Enter leaves the last trucks to roll on, however far ahead the cursor is" {
   var player = after(1, "t" + each("hhhhhhhhhhhhhhhha", "ddddaa") + right.repeat(30) + "\r")
   expect player.screen().contains("× 3t▙")
-  expect player.status() == "The last trucks are rolling across."
+  expect player.status() == "The last trucks are rolling across. Enter skips the wait."
 }
 
 // The first plan is the safe sequence, and the second puts every truck on at once.

@@ -79,7 +79,16 @@ test "the board is right when the gate closes on a line of trucks" {
 
 // `play_on` follows the level's solution for a few beats, so that random games get far, and
 // `hold_out` holds until the shift is over.
-pub type Action = move(Move) | play_on | hold_out | undo | retry | next_level | previous_level
+pub type Action =
+  | move(Move)
+  | play_on
+  | hold_out
+  | skip
+  | undo
+  | retry
+  | next_level
+  | previous_level
+
 type Actions = List<Action> where it.size <= 30
 pub type StartingLevel = Int where 1 <= it <= last_level
 
@@ -111,6 +120,10 @@ pub fn Visit.make(edit self, move: Move) {
   }
 }
 
+fn Visit.roll_out(edit self) {
+  while not @model.is_open() and @model.allows(:hold) { @make(:hold) }
+}
+
 fn Visit.start(edit self, number: Int) {
   if number != @number { @plan = Map() }
   (@number, @model, @past) = (number, Model.new(level_at(number)), [])
@@ -124,6 +137,10 @@ pub fn Visit.act(edit self, edit player: Player, action: Action) {
       @play(edit player, @model.level.solution.get(beat) else :hold)
     }
     :hold_out => while @model.allows(:hold) { @play(edit player, :hold) }
+    :skip => {
+      player.session.send_keys("\r")
+      @roll_out()
+    }
     :undo => {
       player.session.send_keys("u")
       if @past.pop() is some(earlier) { @model = earlier }

@@ -11,7 +11,7 @@ import ./preview
 pub fn line(level: Level, game: Game) -> Run {
   match game.phase() {
     :open => warning(game) else Run { text: level.tip }
-    :clearing => Run { text: "The last trucks are rolling across." }
+    :clearing => Run { text: "The last trucks are rolling across. Enter skips the wait." }
     :finished => Run { text: outcome(level, game), style: Style { color: :green, bold: true } }
     :overloaded => Run { text: overload(level, game), style: Style { color: :red, bold: true } }
   }

@@ -78,6 +78,7 @@ fn handle_play(edit app: App) {
   if is_either_pressed('h', :char(' ')) { app.play(:hold) }
   if is_either_pressed('d', :down) { app.play(:detour) }
   if is_either_pressed('u', :left) { app.undo() }
+  if ui.is_pressed(:enter) { app.skip_wait() }
   if is_typed('t') { app.open_plan() }
   if is_typed('r') { app.restart() }
   if is_typed('s') { app.demo = Demo.new(app.level) }

@@ -1,0 +1,116 @@
+// Checks what the keys do while the last trucks are rolling across.
+import ./board { status_of }
+import ./campaign { level_at }
+import ./game { Move }
+import ./play { StartingLevel }
+import ./player { Player }
+
+const rolling = "The last trucks are rolling across. Enter skips the wait."
+const beat = 160ms
+
+// On level 2, this closes the gate with 10t across. 7t more gets across before a lone 6! overloads
+// the bridge.
+const doomed_keys = "ahhhhhahhahhhaahhhhhhhhda"
+
+fn after(level: Int, keys: Str) -> Player {
+  var player = Player.new(level: level)
+  _ = player.press(keys)
+  player
+}
+
+fn Player.status(edit self) -> Text { status_of(@grid()) }
+
+// Some beats of a level's safe sequence, and the moves that are made there instead.
+type Slips = List<(u8, Move)> where it.size <= 3
+
+// Makes every decision of a shift, and then lets this many beats go by.
+fn after_deciding(number: Int, slips: Slips, beats: Size) -> Player {
+  level = level_at(number)
+  var moves = copy level.solution, player = Player.new(level: number)
+  moves.grow_to(level.shift.beats, :hold)
+  for (at, move) in slips { moves[at % moves.size] = move }
+  while player.app.game.phase() is :open { _ = player.press(moves[player.app.game.beat].name[..1]) }
+  _ = player.wait(beats, beat)
+  player
+}
+
+test "Enter takes the last trucks across, and one undo goes back to before the last decision" {
+  var player = after(1, "?\rahhhaahhhaa")
+  expect player.status() == rolling
+  ended = player.press("\r")
+  expect not ended.contains("▙") and ended.contains("Best 17   Score 17 of 17")
+  expect player.status() == "★★★ Shift over: 17t delivered."
+  expect player.press("\r") == ended
+  undone = player.press("u")
+  expect undone.contains(" 26 limit 40")
+  expect undone.contains("Best 17   Score 0 of 17   Gate closes in 7")
+}
+
+test "Enter skips the rest of a wait that has begun, behind a closed gate" {
+  var player = after(2, "h".repeat(24) + "a")
+  _ = player.wait(3, beat)
+  expect player.app.game.beat == 28 and player.status() == rolling
+  expect player.press("\r").contains("Best 4   Score 4 of 31")
+  expect player.status() == "☆☆☆ Shift over: 4t delivered, 6 left in line."
+}
+
+test "Enter stops at an overload, and only the freight that's across by then scores" {
+  var player = after(2, doomed_keys)
+  expect player.status() == rolling and player.screen().contains("Score 10 of 31")
+  ended = player.press("\r")
+  expect ended.contains("Best 17   Score 17 of 31") and ended.contains("6!▙")
+  expect player.status() == "★☆☆ Overload! Gauge A read 46, over its limit of 40."
+}
+
+test "skipping ends the shift just as waiting does" (
+  number: StartingLevel,
+  slips: Slips,
+  beats: u8,
+) {
+  var hasty = after_deciding(number, slips, beats % 8)
+  var patient = after_deciding(number, slips, 17)
+  expect hasty.press("\r") == patient.screen() and hasty.app == patient.app
+}
+
+test "skipping leaves the plan's later moves alone" {
+  var player = after(1, "hhhhhhar" + "dddda")
+  before = copy player.app.plan
+  expect player.press("\r").contains("Shift over")
+  expect player.app.plan == before and before.moves[6] is :admit
+}
+
+test "the Enter that makes a plan's moves doesn't skip as well" {
+  var player = after(3, "tahaahhhahhhhha\r")
+  screen = player.screen()
+  expect not screen.contains("Planning") and screen.count("▙") == 5 and player.status() == rolling
+  expect screen.contains("Score 0 of 23") and not screen.contains("Best")
+  expect player.press("\r").contains("Best 23   Score 23 of 23")
+}
+
+test "the trucks roll on after p on the first level, and after the Enter that closes the help" {
+  var player = after(1, "ahhhaahhhaa")
+  before = player.screen()
+  expect before.count("▙") == 5 and player.status() == rolling and not before.contains("Best")
+  expect player.press("p") == before
+  expect player.press("?").contains("Press Enter to play")
+  expect player.press("\r") == before
+  expect player.wait(14, beat).contains("Best 17   Score 17 of 17")
+}
+
+test "undo while they roll records nothing, nor does Enter or leaving with a decision to make" {
+  var player = after(3, "ahaahhhahhhhhau")
+  undone = player.screen()
+  expect undone.contains(" 39 limit 40") and not undone.contains("Best")
+  expect player.press("\r") == undone
+  expect player.press(each("np", "pn", "r")) == after(3, "").screen()
+}
+
+test "in the safe sequence, Enter skips neither its last trucks nor the player's" {
+  var player = after(1, "ahhhaahhhaa")
+  before = player.screen()
+  _ = player.press("s")
+  watched = player.wait(11, 600ms)
+  expect player.status() == "The known safe sequence: the last trucks are rolling across."
+  expect player.press("\r") == watched
+  expect player.press("s") == before
+}
