@@ -25,6 +25,10 @@ their numbers, so they're the same for everyone.
 | `s` | Watch the level's known safe sequence |
 | `?`, `q` | Show the help, or quit |
 
+Once the gate has closed or the line is empty, the last trucks roll across by themselves. If you leave
+by `n`, `p` or `r` while they do, the shift still counts toward that level's best score. Whether you
+wait, skip or leave, it ends the same way, so an overload that was coming still happens.
+
 A capital does just what its small letter does, so Caps Lock makes no difference.
 
 A truck that would pass one of this bridge's limits by itself has `!` in place of its `t`, as in

@@ -60,7 +60,9 @@ pub fn App.undo(edit self) {
   if @past.pop() is some(earlier) { @game = earlier }
 }
 
+// A shift whose last trucks are rolling counts toward the best score.
 pub fn App.restart(edit self) {
+  @skip_wait()
   @game = Game.new(@level.shift)
   @past.clear()
 }
@@ -114,9 +116,11 @@ pub fn App.play_plan(edit self) {
 // Returns the best score that a game on this level has ended with.
 pub fn App.best_score(self) -> Int? { @best_scores.get(@number) }
 
-// Starts the level that's this many after the current one, if there is one.
+// Starts the level that's this many after the current one, if there is one. A shift whose last
+// trucks are rolling then counts toward the best score of the level that's left.
 pub fn App.change_level(edit self, step: Int) {
   sum = @number.checked_add(step) else return
   number = LevelNumber.of(sum) else return
+  @skip_wait()
   self = App { ..App.new(number), best_scores: @best_scores }
 }

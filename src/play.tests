@@ -125,6 +125,7 @@ fn Visit.roll_out(edit self) {
 }
 
 fn Visit.start(edit self, number: Int) {
+  @roll_out()
   if number != @number { @plan = Map() }
   (@number, @model, @past) = (number, Model.new(level_at(number)), [])
 }

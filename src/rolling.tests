@@ -114,3 +114,46 @@ test "in the safe sequence, Enter skips neither its last trucks nor the player's
   expect player.press("\r") == watched
   expect player.press("s") == before
 }
+
+test "n and p count the shift for the level that's left, and go on at once" {
+  (there, number, back) = each(("n", 3, "p"), ("p", 1, "n"))
+  var player = after(2, "ahhhhhahhahhhaahhaha")
+  expect player.status() == rolling
+  expect player.press(there) == after(number, "").screen()
+  expect player.press(back).contains("Best 31   Score 0 of 31")
+}
+
+test "a retry counts the shift, and keeps its plan" {
+  var player = after(4, "adahhhhahhahhha")
+  expect player.press("R").contains("Best 21   Score 0 of 21   Gate closes in 19")
+  _ = player.press("t")
+  expect player.status() == "The plan is safe, and scores 21 of 21."
+}
+
+test "a better shift raises the best score, and a worse one doesn't lower it" {
+  var player = after(1, "dddda")
+  expect player.press("r").contains("Best -9   Score 0 of 17")
+  expect player.press("ahhhaahhhaar").contains("Best 17   Score 0 of 17")
+  expect player.press("dddda\r").contains("Best 17   Score -9 of 17")
+  expect player.status() == "☆☆☆ Shift over: 3t delivered, 4 detoured."
+  expect player.press("rdddda" + each("r", "np")).contains("Best 17   Score 0 of 17")
+}
+
+test "leaving doesn't dodge an overload, and counts the freight that's across by then" {
+  expect after(2, doomed_keys + each("r", "np", "pn")).screen().contains("Best 17   Score 0 of 31")
+}
+
+test "leaving counts what waiting does" (number: StartingLevel, slips: Slips, beats: u8) {
+  var hasty = after_deciding(number + 1, slips, beats % 8)
+  var patient = after_deciding(number + 1, slips, 17)
+  key = each("r", "n", "p")
+  expect hasty.press(key) == patient.press(key) and hasty.app == patient.app
+}
+
+test "the trucks roll on after n on the last level" {
+  var player = after_deciding(Int.max_value(), [], 0)
+  before = player.screen()
+  expect player.status() == rolling and not before.contains("Best")
+  expect player.press("n") == before
+  expect player.wait(17, beat).contains("★★★ Shift over")
+}
