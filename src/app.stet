@@ -6,7 +6,7 @@ import ./editor { Command }
 import ./game { Game, Move, heeds_limits }
 import ./level { Level }
 import ./plan { Plan }
-import ./planned { follows }
+import ./planned { follows, goes_on, holds_until, score_at }
 
 pub type HelpPage = playing | planning
 
@@ -30,6 +30,12 @@ pub type App {
   // The player's game never goes on past a beat at which a gauge was over its limit.
   claim heeds_limits(@game) and every earlier in @past { heeds_limits(earlier) }
   claim @plan.moves.size == @level.shift.beats
+  // A level's best score never goes down, and is never forgotten.
+  claim every method {
+    every number, score in old @best_scores {
+      @best_scores.get(number) is some(now) and now >= score
+    }
+  }
 
 pub fn App.new(number: LevelNumber) -> App {
   first = campaign.level_at(number)
@@ -53,15 +59,61 @@ pub fn App.play(edit self, move: Move) {
 
 // If the last trucks are rolling, ends the shift just as waiting would, even in an overload.
 pub fn App.skip_wait(edit self) {
-  while @game.phase() is :clearing { @play(:hold) }
+  claim if (old @game).phase() is :clearing {
+    follows(@game, old @game, []) and holds_until(old @game, @game.beat)
+  } else {
+    identical(self, old self)
+  }
+
+  claim counts_rolling_shift(self, old self)
+
+  // It isn't a decision, so it's neither in the plan nor a step for undo.
+  claim @plan == old @plan and identical(@past, old @past) and @number == old @number
+
+  while @game.phase() is :clearing {
+    invariant follows(@game, old @game, []) and @game.admitted == old @game.admitted
+    invariant every beat in old @game.beat..@game.beat { goes_on(old @game, [], beat) }
+    invariant if @game.phase() is :clearing or @game.beat == old @game.beat {
+      identical(@best_scores, old @best_scores)
+    } else {
+      counts_score(self, old self, score_at(old @game, @game.beat))
+    }
+
+    @play(:hold)
+  }
+}
+
+// If the last trucks were rolling, the score that waiting gives has counted toward their level's
+// best. No other best score is different.
+spec fn counts_rolling_shift(after: App, before: App) -> Bool {
+  if before.game.phase() is not :clearing {
+    return identical(after.best_scores, before.best_scores)
+  }
+
+  any end: Int {
+    holds_until(before.game, end) and counts_score(after, before, score_at(before.game, end))
+  }
+}
+
+spec fn counts_score(after: App, before: App, score: Int) -> Bool {
+  (now, earlier) = (after.best_scores, before.best_scores)
+  now.get(before.number) is some(best)
+    and best == max(score, earlier.get(before.number) else score)
+    and every other: LevelNumber {
+      other == before.number or now.get(other) == earlier.get(other)
+    }
 }
 
 pub fn App.undo(edit self) {
+  claim identical(@best_scores, old @best_scores)
+
   if @past.pop() is some(earlier) { @game = earlier }
 }
 
 // A shift whose last trucks are rolling counts toward the best score.
 pub fn App.restart(edit self) {
+  claim counts_rolling_shift(self, old self)
+
   @skip_wait()
   @game = Game.new(@level.shift)
   @past.clear()
@@ -119,6 +171,12 @@ pub fn App.best_score(self) -> Int? { @best_scores.get(@number) }
 // Starts the level that's this many after the current one, if there is one. A shift whose last
 // trucks are rolling then counts toward the best score of the level that's left.
 pub fn App.change_level(edit self, step: Int) {
+  claim if 1 <= old @number + step <= Int.max_value() {
+    @number == old @number + step and counts_rolling_shift(self, old self)
+  } else {
+    identical(self, old self)
+  }
+
   sum = @number.checked_add(step) else return
   number = LevelNumber.of(sum) else return
   @skip_wait()

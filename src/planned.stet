@@ -48,3 +48,17 @@ pub spec fn goes_on(start: Game, moves: [Move], beat: Int) -> Bool {
     and ((beat < start.shift.beats and now.waiting.size > 0)
       or any truck in now.admitted { beat < truck.entered + start.shift.bridge.length })
 }
+
+// With nothing but holds from `start` on, this is the beat on which the shift ends.
+pub spec fn holds_until(start: Game, end: Int) -> Bool {
+  end >= start.beat
+    and not goes_on(start, [], end)
+    and every beat in start.beat..end { goes_on(start, [], beat) }
+}
+
+// The score at this beat, with nothing but holds from `start` on.
+pub spec fn score_at(start: Game, beat: Int) -> Int {
+  start.admitted.sum(truck => {
+    if truck.entered + start.shift.bridge.length <= beat { truck.weight } else { 0 }
+  }) - 3 * start.detoured.size
+}
