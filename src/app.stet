@@ -6,7 +6,7 @@ import ./editor { Command }
 import ./game { Game, Move, heeds_limits }
 import ./level { Level }
 import ./plan { Plan }
-import ./planned { follows, goes_on, holds_until, score_at }
+import ./planned { follows, holds_until, score_at }
 
 pub type HelpPage = playing | planning
 
@@ -71,8 +71,6 @@ pub fn App.skip_wait(edit self) {
   claim @plan == old @plan and identical(@past, old @past) and @number == old @number
 
   while @game.phase() is :clearing {
-    invariant follows(@game, old @game, []) and @game.admitted == old @game.admitted
-    invariant every beat in old @game.beat..@game.beat { goes_on(old @game, [], beat) }
     invariant if @game.phase() is :clearing or @game.beat == old @game.beat {
       identical(@best_scores, old @best_scores)
     } else {
