@@ -68,6 +68,20 @@ fn last_frame() -> tui.Frame {
   screen.frame(0)
 }
 
+test "keys that arrive together skip the wait, or count the shift that they leave" {
+  run_as_written()
+  (keys, shown) = each(
+    ("", "Enter skips the wait."),
+    ("?\r", "Enter skips the wait."),
+    ("\r", "Best 17   Score 17 of 17"),
+    ("np", "Best 17   Score 0 of 17"),
+  )
+
+  Stdin.after(1s, "\rahhhaahhhaa" + keys)
+  Stdin.after(1100ms, "q")
+  expect main() == 0 and last_frame().text().contains(shown)
+}
+
 test "the plan reads the same in capitals with no color, and its cursor and overloads stand out" {
   run_as_written()
   Env.vars["TERM"] = "xterm-256color"
