@@ -86,6 +86,14 @@ The proofs are about the game's own figures, on any bridge. They stop short of t
   gate has time and a truck, and the trucks on the deck can always roll on. The shift is over just
   when no move is left.
 - The score is the freight that's across, less 3 for each detour.
+- Skipping the wait only rolls the last trucks on, up to the beat on which the shift ends, by an empty
+  deck or an overload. It leaves the plan and what undo goes back to alone, and changes nothing if
+  there's a decision to make or the shift is over.
+- Skipping, retrying or changing the level while the last trucks roll counts the score that waiting
+  would give toward that level's best, and no other's. At any other time they record nothing, and undo
+  never does. Asking for a level that doesn't exist changes nothing. Which key does each of these, and
+  on which screens, is only tested.
+- A level's best score never goes down.
 - The label that's chosen for a truck is its weight and `!` if it would pass a limit by itself, and
   its weight and `t` otherwise. Its color is purple just if it has that mark. Drawing them is only
   tested.
@@ -114,7 +122,8 @@ hundred levels and on a sample of the rest.
 - **The session.** The keys, undo, retry, changing the level and best scores are compared with that
   model in random play. That `s` shows the current level's sequence, its pace, the help and waiting
   in a small terminal are tested by examples. Each capital is compared with its small letter on each
-  kind of screen, and in random play.
+  kind of screen, and in random play. Pressing Enter, `n`, `p` or `r` while the last trucks roll is
+  compared with waiting, on random shifts, and examples check that one Enter does only one thing.
 - **The plan.** What each of its keys does, and what real moves, undo, retry and a change of level
   do to it, are compared with a plain model in random play. So is its screen: the Plan row, the
   readings, the cursor, the scrolling, the picture and the status. Other tests read a plan off the
