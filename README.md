@@ -62,56 +62,60 @@ move that has no truck left, and `×` once the gate has closed. Under each move 
 readings after it.
 
 ## What's proved
-The proofs are about the game's own figures, on any bridge. They stop short of the screen.
+The proofs are about the game's own figures, on any bridge. Which key does what, and how the figures
+are drawn or put into words, are only tested.
 
+**The shift**
 - A gauge's reading is exactly the sum of each truck's weight times the influence where it stands.
-  The list of trucks on the deck has just those between its ends, and so every one that a gauge
-  counts.
-- If you make a move and then only hold, the gauges read what the preview said, for as long as the
-  game lasts. Past an overload, the preview's readings are still those exact sums.
-- The warning finds the soonest overload that holding leads to, and a gauge that's passed then. If
-  it finds none in a game that's still going, holding never overloads the bridge.
-- The plan's readings are the exact sums for the trucks that it lets on, in line order, even past an
-  overload. Its picture has just those trucks, and the rest of the line.
-- If you make the plan's moves, each is allowed, the gauges read what it said, and the shift ends on
-  the beat that it said, in the way that it said and with that score. Putting that into the status's
-  words, and choosing which gauge to name, are only tested.
-- Enter makes the plan's moves before the cursor, and stops short only when no decision is left. It
-  leaves the plan as it was.
-- Opening, editing and closing the plan change nothing in the game, the level, what undo goes back to
-  or the best scores. That the plan's keys do nothing else is only tested.
+- The trucks on the deck are just those between its ends, and no other truck counts toward a gauge.
 - A game starts with the whole line waiting. Each move takes one beat, which moves every truck one
   cell. No two trucks share a cell, and no freight is lost or counted twice.
 - No real move is taken once a gauge is over its limit. Until then, you can make any move while the
   gate has time and a truck, and the trucks on the deck can always roll on. The shift is over just
   when no move is left.
-- The score is the freight that's across, less 3 for each detour.
-- Skipping the wait only rolls the last trucks on, up to the beat on which the shift ends, by an empty
-  deck or an overload. It leaves the plan and what undo goes back to alone, and changes nothing if
-  there's a decision to make or the shift is over.
-- Skipping, retrying or changing the level while the last trucks roll counts the score that waiting
-  would give toward that level's best, and no other's. At any other time they record nothing, and undo
-  never does. Asking for a level that doesn't exist changes nothing. Which key does each of these, and
-  on which screens, is only tested.
-- A level's best score never goes down.
-- The label that's chosen for a truck is its weight and `!` if it would pass a limit by itself, and
-  its weight and `t` otherwise. Its color is purple just if it has that mark. Drawing them is only
-  tested.
-- The check of a level's sequence accepts exactly the safe ones: each move is allowed, nothing is
-  left to decide, and no gauge passes its limit, during the moves or after them. It scores the tonnes
-  that were admitted, less 3 for each detour. src/sequence.stet has that definition.
-- Playing a level's sequence from its start always finishes the shift with no overload and with the
-  target score, which is above 0.
-- A sequence that's safe and earns something is never refused as a level.
-- The player's game always has the current level's bridge, trucks and time, even after an undo, a
-  retry or a change of level.
-- A score earns a star for each whole third of the target, up to three.
+- The score is the freight that's across, less 3 for each detour. It earns a star for each whole third
+  of the target, up to three.
+- A truck has `!` in place of its `t`, and is purple, just if it would pass a limit by itself.
+
+**The preview and the warning**
+- If you make a move and then only hold, the gauges read what the preview said, for as long as the
+  game lasts. Past an overload, the preview's readings are still those exact sums.
+- The warning finds the soonest overload that holding leads to, and a gauge that's passed then. It
+  misses none. But it's shown only while there's a decision to make, so the last trucks can roll
+  into an overload with no warning.
+
+**The plan**
+- The plan's readings are the exact sums for the trucks that it lets on, in line order, even past an
+  overload. The bridge that it pictures has just those trucks, and the rest of the line.
+- If you make the plan's moves, each is allowed, and the gauges read what it said. The shift ends when
+  and how it said, with that score. Which gauge it names in an overload is only tested.
+- Enter in the plan makes the moves before the cursor, and stops short only when no decision is left.
+  It leaves the plan as it was.
+- Opening, editing and closing the plan change nothing in the game, the level, what undo goes back to
+  or the best scores.
+
+**Skipping, leaving and best scores**
+- Skipping the wait ends the shift just as waiting would, even in an overload. It leaves the plan and
+  what undo goes back to alone, and does nothing unless the last trucks are rolling.
+- If you skip, retry or change the level while they roll, the score that waiting would give counts
+  toward that level's best, and no other's. At any other time, those three record nothing. Undo never
+  records a score.
+- A level's best score never goes down while the program runs. It isn't saved when you quit.
+
+**The levels**
+- Playing a level's known sequence from its start always finishes the shift with no overload and with
+  the target score, which is above 0.
+- A sequence can become a level just if it's safe and earns something. Safe means that each move is
+  allowed, nothing is left to decide, and no gauge passes its limit, during the moves or after them.
+  The target is the tonnes that it admits, less 3 for each detour.
+- Your game always has its level's bridge, trucks and time, even after an undo, a retry or a change of
+  level. Asking for a level that doesn't exist changes nothing. That a change brings up the right
+  level for its number, and that undo and retry go back to the right beat, are only tested.
 
 ## What's checked at run time
-That a level's sequence is safe is checked each time that a level is made, by the proved check
-above, which also gives the level its target. A level that fails the check can't be made. That a
-made-up sequence is always safe, so that making its level succeeds, is only tested, on the first
-hundred levels and on a sample of the rest.
+Each time that a level is made, a proved check makes sure that its sequence is safe, and gives it its
+target. A level that fails the check can't be made. That every made-up level passes is only tested,
+on the first hundred levels and on a sample of the rest. src/sequence.stet defines a safe sequence.
 
 ## What's only tested
 - **The screen.** Tests play the first 12 levels, which have every bridge, and compare the screen
