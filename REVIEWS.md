@@ -35,3 +35,34 @@ README.md or NOTES.md allows each of these, but a player could be caught out.
 ### Noticed
 While planning, a reading of -100 or less touches the word beside it. On level 17, `taaaaaa` shows
 `-102limit 44` for gauge B. The number is right.
+
+## 2027-01-07, at 2991cff, a second review
+No bug found. I looked where the review above didn't, and its four questions still stand.
+
+### What I tried
+- **Games that random keys don't find.** With a separate model, I searched every way to play 56
+  levels, among them all of 1 to 21, for the best score and the lowest reading. The built game gave
+  each of those best scores for its keys. On levels 1 to 21, the target is the best possible score.
+- **Levels 1 to 50,000,** through a caller that isn't committed. By the model, each known sequence is
+  safe and earns its target. No two levels are the same, and no line has over 21 trucks. I planned
+  and won the longest shift, of 109 beats on level 20111, in the built game.
+- **The terminal,** in tmux. `q`, Ctrl-C, SIGTERM, SIGHUP, SIGINT and SIGQUIT each put it back as it
+  was, and closing it ends the game. Ctrl-Z and `fg` lose nothing in the plan, the help or the safe
+  sequence, or while the last trucks roll. Clicks, the wheel, focus reports and a terminal's replies
+  make no move. I also tried odd `TERM`s, `LC_ALL=C`, and sizes from 0 by 0 to 500 by 200.
+- **The safe sequence,** watched to its end on levels 1 to 12, with the game's keys pressed during it.
+  Each scored its target, and left the game under it alone.
+- **A long session,** of 72,000 keys and 500 changes of level. The game stayed under 3 MB, and uses no
+  processor time while it waits.
+
+### For the owner to decide
+1. **The preview's numbers can run together in a real game.** On level 8, after `ahdaaahahhdhaa`, gauge
+   B's row for an admit begins `-56-100 -66`. Both numbers are right, and after `ta` the plan shows
+   them apart. It takes a reading of -100 or less, which I saw on 8 of the first 45 levels. NOTES.md
+   keeps numbers apart only in the plan's table. Should that rule cover the preview too?
+2. **`c` can wipe a whole plan, and nothing undoes it.** On level 1, `tahhhaahhhaa` scores 17 of 17.
+   After Home and `c` it scores 0, and `u` doesn't bring it back, in the plan or out of it. That's as
+   the rules say, but `c` is next to `x` and `d`, and keeping a plan for each level wouldn't save it.
+
+### Noticed
+The screen doesn't say when the safe sequence is paused, and `?` shows no help during it.
