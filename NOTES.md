@@ -1,10 +1,9 @@
 # Notes
 
 ## Open question
-- What if the last trucks would overload a gauge as they roll? The ticket says that Enter "takes them
-  across", and that leaving mustn't leave them out, but rules 4, 5 and 9 end the shift at an overload.
-  So for now both stop there, as waiting does: the shift counts, with the freight that's across by
-  then, and a truck that's still on the deck scores nothing.
+- Is a key that leaves the plan as it was an edit, such as a hold written over a hold? The ticket says
+  that it isn't a step for `u`, but not whether `q` asks after it. For now it doesn't, since there's
+  nothing to lose.
 
 ## Rules that must always hold
 1. A gauge shows exactly the sum of each truck's weight times the influence where it stands.
@@ -22,6 +21,10 @@
 11. A level's best score never goes down.
 12. Skipping the wait isn't a decision: it leaves my plan alone, and one undo still goes back to
     before my last decision.
+13. Skipping and leaving stop at an overload, as waiting does.
+14. Only my edits and real moves on a level change its plan, and `u` there gives back exactly the
+    plan that I had.
+15. Neither undoing an edit nor being asked about quitting changes my game or my best scores.
 
 ## Other rules
 - The gate closes after a set number of beats, and trucks that are still in line score nothing.
@@ -45,7 +48,12 @@
 - `p` on the first level and `n` on the last do nothing, so the trucks roll on.
 - Undo is free, and goes back to before the last decision, even after the shift has ended. While the
   last trucks roll, it records no score.
-- Best scores last until the program ends. Nothing is saved.
+- Best scores and plans last until the program ends. Nothing is saved.
+- Once I've made a move or changed a plan, on any level, `q` asks first, even if I've undone it since.
+  It asks in the game, the plan, the help and the safe sequence, and the question takes their place.
+  `y` quits, `n` or Esc goes back to just where I was, and other keys do nothing, `q` included. Rolling
+  trucks and the safe sequence wait meanwhile.
+- In a terminal that's too small, `q` quits at once, even if it had been asking. Ctrl-C always does.
 - While there's a decision to make, a warning counts down to the soonest overload that holding leads
   to. If several gauges are passed on one beat, it and the overload message name the first of them.
 - Influence lines have a continuous beam's shape, with about twice its relief.
@@ -60,9 +68,15 @@
   go past it, and `i` can push it off the gate's last beat. Otherwise it stays in the plan, and gets a
   truck if one is freed.
 - Each real decision is written into the plan at its beat. Rolling on isn't a decision. Undo and
-  retry leave the plan alone, and changing the level starts a new one.
-- The plan opens only while there's a decision to make, with its cursor on the next beat. `u`, `r`,
-  `s`, `n` and `p` do nothing in it.
+  retry leave the plan alone.
+- Each level keeps its own plan. Coming back starts the shift afresh, with the plan as I left it.
+- The plan opens only while there's a decision to make, with its cursor on the next beat. `r`, `s`,
+  `n` and `p` do nothing in it.
+- In the plan, `u` takes back the last write, insert, remove or clear that changed it, and puts the
+  cursor on the beat where that was done. Each further `u` takes back the one before. With none left it
+  does nothing, and it never undoes a real move.
+- Closing the plan, and undo or retry in the game, keep those steps. A real decision or a change of
+  level forgets them. An Enter that makes no move only closes the plan.
 - `i` does nothing if the gate's last beat isn't a hold. On a beat after the gate has closed, no key
   writes, inserts or removes, and a key that would write doesn't step right.
 - Enter stops when there's no decision left, and undo takes its moves back one by one.
