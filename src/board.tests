@@ -160,11 +160,12 @@ fn number_under(grid: Grid, row: Int, cell: Int) -> Int? {
   grid.text(row, column_of(cell) - 2, 4).to_int()
 }
 
+fn keys_row(grid: Grid) -> Int { grid.find_row("q quit") else panic("there are no keys") }
+
+pub fn keys_of(grid: Grid) -> Text { grid.text(keys_row(grid)) }
+
 // The status line is the last one above the keys.
-pub fn status_of(grid: Grid) -> Text {
-  keys_row = grid.find_row("q quit") else panic("there are no keys")
-  grid.text(keys_row - 1)
-}
+pub fn status_of(grid: Grid) -> Text { grid.text(keys_row(grid) - 1) }
 
 pub fn expect_status(grid: Grid, model: Model) { expect status_of(grid) == status_for(model) }
 

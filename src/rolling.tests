@@ -1,5 +1,5 @@
 // Checks what the keys do while the last trucks are rolling across.
-import ./board { status_of }
+import ./board { keys_of, status_of }
 import ./campaign { level_at }
 import ./game { Move }
 import ./play { StartingLevel }
@@ -60,6 +60,20 @@ test "Enter stops at an overload, and only the freight that's across by then sco
   ended = player.press("\r")
   expect ended.contains("Best 17   Score 17 of 31") and ended.contains("6!▙")
   expect player.status() == "★☆☆ Overload! Gauge A read 46, over its limit of 40."
+}
+
+test "an overload that the last trucks are rolling into is counted down" {
+  var player = after(2, doomed_keys)
+  expect player.status() == "Gauge A will pass its limit in 3 beats! Enter skips the wait."
+  _ = player.wait(2, beat)
+  expect player.status() == "Gauge A will pass its limit in 1 beat! Enter skips the wait."
+  expect player.press("\r").contains("Best 17 ")
+  expect player.status() == "★☆☆ Overload! Gauge A read 46, over its limit of 40."
+}
+
+test "while the last trucks roll, the line of keys has Enter, and no move or plan" {
+  var player = each(after(1, "ahhhaahhhaa"), after(2, doomed_keys))
+  expect keys_of(player.grid()) == "Enter skip  u undo  r retry  s solve  n/p level  ? help  q quit"
 }
 
 test "skipping ends the shift just as waiting does" (
