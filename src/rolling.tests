@@ -76,6 +76,56 @@ test "while the last trucks roll, the line of keys has Enter, and no move or pla
   expect keys_of(player.grid()) == "Enter skip  u undo  r retry  s solve  n/p level  ? help  q quit"
 }
 
+// This needs no model. It lets the trucks roll, and then looks back at what each beat's status
+// said.
+fn expect_true_warnings(edit player: Player) {
+  var said = List<Text>()
+  while player.app.game.phase() is :clearing {
+    said.push(player.status())
+    _ = player.wait(1, beat)
+  }
+
+  (_, overload) = player.status().cut_text("Overload! Gauge ")
+  for at, status in said {
+    when = if at == said.size - 1 { "1 beat" } else { "{said.size - at} beats" }
+    expect status
+      == if overload is some(rest) {
+        "Gauge {rest[..1]} will pass its limit in {when}! Enter skips the wait."
+      } else {
+        rolling
+      }
+  }
+}
+
+test "rolling trucks warn of just the overload that comes" (number: StartingLevel, slips: Slips) {
+  var player = after_deciding(number, slips, 0)
+  expect_true_warnings(edit player)
+}
+
+// Starting the safe sequence late leaves heavy trucks without the companions behind them.
+test "the warnings are true wherever the gate closes on a safe sequence" {
+  number = each(1..=8)
+  level = level_at(number)
+  made = level.solution[..each(1..=level.solution.size)].map(move => Text(move.name[..1]))
+  var player = after(number, "h".repeat(level.shift.beats - made.size) + made.join(""))
+  expect_true_warnings(edit player)
+}
+
+test "each key that's offered as the trucks roll does something" (
+  number: StartingLevel,
+  slips: Slips,
+) {
+  var player = after_deciding(number + 1, slips, 0)
+  if player.app.game.phase() is not :clearing { return }
+
+  words = keys_of(player.grid()).split_in(ascii_set(" /")).map(word => Text(word))
+  expect words.has("Enter")
+  for key in words.filter(word => word.size == 1) + ["\r"] {
+    var other = Player { app: player.app, session: Player.new().session }
+    expect other.press(key) != player.screen() or other.session.has_quit()
+  }
+}
+
 test "skipping ends the shift just as waiting does" (
   number: StartingLevel,
   slips: Slips,

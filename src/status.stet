@@ -1,5 +1,6 @@
 // The line that tells the player how things stand.
 import extra/tui { Run, Style }
+import ./bridge { within_limits }
 import ./demo { Demo }
 import ./game { Game }
 import ./layout { gauge_letter }
@@ -9,6 +10,13 @@ import ./plan { Plan }
 import ./preview
 
 pub fn line(level: Level, game: Game) -> Run {
+  // Until the shift is over, the status is a warning just if holding leads to an overload.
+  claim if game.allows(:hold) {
+    (result.style.color is :yellow) == any beat: Int {
+      beat > game.beat and not within_limits(game.shift.bridge, game.admitted, beat)
+    }
+  }
+
   match game.phase() {
     :open => warning(game) else Run { text: level.tip }
     :clearing => Run { text: "The last trucks are rolling across. Enter skips the wait." }
