@@ -25,6 +25,7 @@
 14. Only my edits and real moves on a level change its plan, and `u` there gives back exactly the
     plan that I had.
 15. Neither undoing an edit nor being asked about quitting changes my game or my best scores.
+16. No overload comes while the last trucks roll without a warning first, and no warning is false.
 
 ## Other rules
 - The gate closes after a set number of beats, and trucks that are still in line score nothing.
@@ -54,8 +55,10 @@
   `y` quits, `n` or Esc goes back to just where I was, and other keys do nothing, `q` included. Rolling
   trucks and the safe sequence wait meanwhile.
 - In a terminal that's too small, `q` quits at once, even if it had been asking. Ctrl-C always does.
-- While there's a decision to make, a warning counts down to the soonest overload that holding leads
-  to. If several gauges are passed on one beat, it and the overload message name the first of them.
+- Until the shift is over, a warning counts down to the soonest overload that holding leads to. If
+  several gauges are passed on one beat, it and the overload message name the first of them. While the
+  last trucks roll, it reads "Gauge A will pass its limit in 3 beats! Enter skips the wait."
+- While my last trucks roll, the line of keys names Enter, and leaves out `a`, `h`, `d` and `t`.
 - Influence lines have a continuous beam's shape, with about twice its relief.
 - The help is shown at the start, unless the game starts at a later level.
 - The help has a second page, on planning. Right and Left turn the pages, and `?` in the plan opens

@@ -27,7 +27,8 @@ their numbers, so they're the same for everyone.
 
 Once the gate has closed or the line is empty, the last trucks roll across by themselves. If you leave
 by `n`, `p` or `r` while they do, the shift still counts toward that level's best score. Whether you
-wait, skip or leave, it ends the same way, so an overload that was coming still happens.
+wait, skip or leave, it ends the same way, so an overload that was coming still happens. The status
+counts down to it.
 
 A capital does just what its small letter does, so Caps Lock makes no difference.
 
@@ -81,8 +82,9 @@ are drawn or put into words, are only tested.
 - If you make a move and then only hold, the gauges read what the preview said, for as long as the
   game lasts. Past an overload, the preview's readings are still those exact sums.
 - The warning finds the soonest overload that holding leads to, and a gauge that's passed then. It
-  misses none. But it's shown only while there's a decision to make, so the last trucks can roll
-  into an overload with no warning.
+  misses none.
+- Until the shift is over, even while the last trucks roll, the status is a warning just if such an
+  overload is coming. Its words are only tested.
 
 **The plan**
 - The plan's readings are the exact sums for the trucks that it lets on, in line order, even past an

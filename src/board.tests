@@ -170,7 +170,12 @@ pub fn status_of(grid: Grid) -> Text { grid.text(keys_row(grid) - 1) }
 pub fn expect_status(grid: Grid, model: Model) { expect status_of(grid) == status_for(model) }
 
 fn status_for(model: Model) -> Text {
-  if model.is_open() { return warning_for(model) else model.level.tip }
+  if model.allows(:hold) and warning_for(model) is some(warning) {
+    return warning
+      + if model.is_open() { " if nothing else enters!" } else { "! Enter skips the wait." }
+  }
+
+  if model.is_open() { return model.level.tip }
   if model.allows(:hold) {
     return "The last trucks are rolling across. Enter skips the wait."
   }
@@ -192,7 +197,7 @@ fn warning_for(model: Model) -> Text? {
   for holds, later in model.ahead(:hold) {
     if later.passed_gauge() is some(index) {
       when = if holds == 0 { "1 beat" } else { "{holds + 1} beats" }
-      return "Gauge {letters[index]} will pass its limit in {when} if nothing else enters!"
+      return "Gauge {letters[index]} will pass its limit in {when}"
     }
   }
 

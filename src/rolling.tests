@@ -56,7 +56,7 @@ test "Enter skips the rest of a wait that has begun, behind a closed gate" {
 
 test "Enter stops at an overload, and only the freight that's across by then scores" {
   var player = after(2, doomed_keys)
-  expect player.status() == rolling and player.screen().contains("Score 10 of 31")
+  expect player.app.game.phase() is :clearing and player.screen().contains("Score 10 of 31")
   ended = player.press("\r")
   expect ended.contains("Best 17   Score 17 of 31") and ended.contains("6!▙")
   expect player.status() == "★☆☆ Overload! Gauge A read 46, over its limit of 40."

@@ -18,8 +18,9 @@ pub fn line(level: Level, game: Game) -> Run {
   }
 
   match game.phase() {
-    :open => warning(game) else Run { text: level.tip }
-    :clearing => Run { text: "The last trucks are rolling across. Enter skips the wait." }
+    :open => warning(game, " if nothing else enters!") else Run { text: level.tip }
+    :clearing => warning(game, "! Enter skips the wait.")
+      else Run { text: "The last trucks are rolling across. Enter skips the wait." }
     :finished => Run { text: outcome(level, game), style: Style { color: :green, bold: true } }
     :overloaded => Run { text: overload(level, game), style: Style { color: :red, bold: true } }
   }
@@ -54,10 +55,10 @@ fn passed_gauge(game: Game) -> Size? {
   game.shift.bridge.gauges.find_where(gauge => gauge.is_passed_by(game.reading(gauge)))
 }
 
-fn warning(game: Game) -> Run? {
+fn warning(game: Game, ending: Str) -> Run? {
   danger = try preview.first_danger(game)
   when = danger.beats.with_noun("beat", "beats")
-  text = "Gauge {gauge_letter(danger.gauge)} will pass its limit in {when} if nothing else enters!"
+  text = "Gauge {gauge_letter(danger.gauge)} will pass its limit in {when}{ending}"
   Run { text, style: Style { color: :yellow, bold: true } }
 }
 

@@ -20,6 +20,8 @@ const demo_beat = 600ms
 const playing_keys =
   "a admit, h hold, d detour, t plan, u undo, r retry, s solve, n/p level, ? help, q quit"
 
+const rolling_keys = "Enter skip, u undo, r retry, s solve, n/p level, ? help, q quit"
+
 const ended_keys = "n next level, u undo, r retry, s solve, p previous, ? help, q quit"
 
 const plan_keys =
@@ -134,7 +136,11 @@ fn board(app: App, rows: Size) {
     key_line(plan_keys)
   } else {
     game_panels(app, app.game, status.line(app.level, app.game), rows)
-    key_line(if app.game.is_over() { ended_keys } else { playing_keys })
+    key_line(match app.game.phase() {
+      :open => playing_keys
+      :clearing => rolling_keys
+      :finished | :overloaded => ended_keys
+    })
   }
 }
 
