@@ -1,5 +1,5 @@
 // Reads each part of the board back from an 80-column screen, and compares it with the model.
-import extra/tui { Color }
+import extra/tui { Color, Style }
 import ./bridge { Gauge }
 import ./game { Move }
 import ./model { Model }
@@ -78,7 +78,7 @@ pub fn expect_scene(grid: Grid, model: Model) {
   }
 }
 
-fn expect_meter(grid: Grid, model: Model, gauge: Gauge, row: Int) {
+pub fn expect_meter(grid: Grid, model: Model, gauge: Gauge, row: Int) {
   reading = model.reading(gauge)
   expect grid.text(row, 0, 16) == "{reading} limit {gauge.limit}"
   expect (grid.style(row, 3).color is :red) == (reading > gauge.limit)
@@ -129,35 +129,74 @@ fn expect_boxes(grid: Grid, model: Model, gauge: Gauge, axis: Int) {
   }
 }
 
-fn expect_preview(grid: Grid, model: Model) {
-  ruler = grid.find_row("Beats ahead")
-  expect (ruler is not none) == model.allows(:hold)
-  var row = ruler else return
-  for cell in 0..model.deck.size { expect number_under(grid, row, cell) == cell + 1 }
+// Some text between spaces, with the place and the style of its last character.
+pub data Word { text: Text, column: Int, style: Style }
 
+// Returns a row of the preview or the plan's table, without its name. Row 0 has the beats.
+pub fn table_row(grid: Grid, row: Int) -> List<Word> {
+  ruler = grid.find_row("Beats ahead") else panic("there's no table")
+  var words = List<Word>(), text = ""
+  spots = grid.rows[ruler + row]
+  for column in 12..80 {
+    if spots[column].symbol == ' ' { continue }
+    text.push_char(spots[column].symbol)
+    if column == 79 or spots[column + 1].symbol == ' ' {
+      words.push(Word { text: replace(edit text, ""), column, style: spots[column].style })
+    }
+  }
+
+  words
+}
+
+pub fn expect_preview(grid: Grid, model: Model) {
+  found = grid.find_row("Beats ahead")
+  expect (found is not none) == model.allows(:hold)
+  top = found else return
+  ruler = table_row(grid, 0)
+  expect_ruler(ruler, model)
+
+  var row = 0
   for move in [Move.admit, :hold] {
     for index, gauge in model.gauges() {
       row += 1
       if not model.allows(move) {
-        expect grid.text(row) == ""
+        expect grid.text(top + row) == ""
         continue
       }
 
-      expect grid.text(row, 0, 11) == if index == 0 { "If {move}" } else { "" }
-      expect grid.text(row, 11, 1) == letters[index]
-      for cell, later in model.ahead(move) {
-        reading = later.reading(gauge)
-        style = grid.style(row, column_of(cell) + 1)
-        expect number_under(grid, row, cell) == reading
-        expect style.reverse == (reading > gauge.limit) and style.reverse == (style.color is :red)
+      expect grid.text(top + row, 0, 11) == if index == 0 { "If {move}" } else { "" }
+      expect grid.text(top + row, 11, 1) == letters[index] and grid.text(top + row, 12, 1) == ""
+      (words, ahead) = (table_row(grid, row), model.ahead(move))
+      expect words.map(word => word.column) == ruler.map(word => word.column)
+      for at, word in words {
+        reading = ahead[at].reading(gauge)
+        expect word.text == "{reading}" and word.style.reverse == (reading > gauge.limit)
+        expect word.style.reverse == (word.style.color is :red)
       }
     }
   }
 }
 
-// A number of the preview ends under the middle of its cell.
-fn number_under(grid: Grid, row: Int, cell: Int) -> Int? {
-  grid.text(row, column_of(cell) - 2, 4).to_int()
+fn expect_ruler(ruler: [Word], model: Model) {
+  expect ruler.map(word => word.text) == List.filled_by(ruler.size, at => "{at + 1}")
+
+  // The most characters that each beat has in any row.
+  var longest = List.filled_by(model.deck.size, at => "{at + 1}".size)
+  for move in [Move.admit, :hold].filter(move => model.allows(move)) {
+    for at, later in model.ahead(move) {
+      for gauge in model.gauges() {
+        longest[at] = max(longest[at], "{later.reading(gauge)}".size)
+      }
+    }
+  }
+
+  // Without a reading of -100 or less, each number ends under the middle of its cell.
+  if longest.all(size => size <= 3) {
+    expect ruler.map(word => word.column) == List.filled_by(longest.size, at => column_of(at) + 1)
+  }
+
+  // A beat is left out only if no spacing would fit it in the 68 columns after the gauges' letters.
+  expect ruler.size == longest.size or longest[..ruler.size + 1].sum(size => size + 1) > 68
 }
 
 fn keys_row(grid: Grid) -> Int { grid.find_row("q quit") else panic("there are no keys") }

@@ -1,28 +1,8 @@
 // Reads the open plan back from an 80-column screen, and compares it with the model.
-import extra/tui { Style }
-import ./board { color_of, expect_picture, label_of, letters, status_of }
+import ./board { Word, color_of, expect_picture, label_of, letters, status_of, table_row }
 import ./game { Move }
 import ./model { Model }
 import ./player { Grid }
-
-// Some text between spaces, with the place and the style of its last character.
-pub data Word { text: Text, column: Int, style: Style }
-
-// Returns a row of the table, without its name. Row 0 has the beats, and row 1 has the moves.
-pub fn table_row(grid: Grid, row: Int) -> List<Word> {
-  ruler = grid.find_row("Beats ahead") else panic("there's no table")
-  var words = List<Word>(), text = ""
-  spots = grid.rows[ruler + row]
-  for column in 12..80 {
-    if spots[column].symbol == ' ' { continue }
-    text.push_char(spots[column].symbol)
-    if column == 79 or spots[column + 1].symbol == ' ' {
-      words.push(Word { text: replace(edit text, ""), column, style: spots[column].style })
-    }
-  }
-
-  words
-}
 
 fn beat_of(word: Word) -> Int { word.text.to_int() else panic("a beat isn't a number") }
 
@@ -46,7 +26,7 @@ pub fn expect_plan(grid: Grid, model: Model, moves: [Move], cursor: Int) {
   expect status_of(grid) == verdict_for(model, moves)
 }
 
-fn expect_table(grid: Grid, models: [Model], moves: [Move], cursor: Int) {
+pub fn expect_table(grid: Grid, models: [Model], moves: [Move], cursor: Int) {
   ruler = table_row(grid, 0)
   (first, last) = (beat_of(ruler[0]), beat_of(ruler[ruler.size - 1]))
   expect ruler.map(word => beat_of(word)) == List.filled_by(ruler.size, at => first + at)

@@ -1,9 +1,9 @@
 // Mixes planning with play, and checks the whole screen against the model after every key.
-import ./board { letters, status_of }
+import ./board { letters, status_of, table_row }
 import ./campaign { level_at }
 import ./game { Move }
 import ./model { Model }
-import ./plan_board { expect_plan, table_row }
+import ./plan_board { expect_plan }
 import ./play { Action, StartingLevel, Visit }
 import ./player { Player }
 

@@ -1,10 +1,10 @@
 // Plans by the keys, and checks examples of what the screen then shows.
-import ./board { status_of }
+import ./board { status_of, table_row }
 import ./campaign { LevelNumber, level_at }
 import ./game { Move }
 import ./model { Model }
 import ./outlook
-import ./plan_board { cursor_of, expect_plan, table_row }
+import ./plan_board { cursor_of, expect_plan }
 import ./player { Player, end, home, left, right }
 
 fn after(level: Int, keys: Str) -> Player {

@@ -41,8 +41,9 @@ pub data Spot { symbol: Char, style: Style }
 // The screen's characters, by row and then by column.
 pub data Grid { rows: List<List<Spot>> }
 
-pub fn Player.grid(edit self) -> Grid {
-  frame = @frame()
+pub fn Player.grid(edit self) -> Grid { Grid.of(@frame()) }
+
+pub fn Grid.of(frame: Frame) -> Grid {
   var rows = List<List<Spot>>()
   for runs in frame.runs() {
     var row = List<Spot>()

@@ -1,6 +1,17 @@
 // Checks that every reading is shown whole, and apart from its neighbors, however long it is.
-import ./plan_board { table_row }
-import ./player { Player }
+import extra/tui { Frame }
+import ./board { expect_meter, expect_preview, table_row }
+import ./bridge { Bridge, Gauge, Weight }
+import ./campaign { level_at }
+import ./curves
+import ./forecast
+import ./game { Game, Move }
+import ./level { Level, Step }
+import ./model { Model }
+import ./plan { Plan }
+import ./plan_board { expect_table }
+import ./plan_table
+import ./player { Grid, Player }
 
 test "a reading of -100 in the preview is apart from its neighbors, and under its beat" {
   var player = Player.new(level: 8)
@@ -15,4 +26,52 @@ test "a reading of -100 in the preview is apart from its neighbors, and under it
 test "a reading of -102 on a meter is apart from its limit" {
   var player = Player.new(level: 17)
   expect player.press("taaaaaa").contains(" -102 limit 44")
+}
+
+// These levels have every bridge.
+type Lesson = Int where 1 <= it <= 8
+
+// What enters on each beat.
+type Traffic = List<Weight?> where it.size <= 16
+
+// Returns a level that sends this traffic right across a lesson's bridge, with limits that nothing
+// can pass. So its readings go further than any real game's, in both directions.
+fn unlimited(lesson: Lesson, traffic: [Weight?]) -> Level {
+  real = level_at(lesson).shift.bridge
+  crossing = Bridge { ..real, gauges: real.gauges.map(gauge => Gauge { ..gauge, limit: 999 }) }
+  convoy = traffic.map(truck => if truck is some(weight) { Step.admit(weight) } else { Step.hold })
+  steps = convoy + List.filled(real.length, Step.hold) + [Step.admit(9)]
+  Level.around("", "", crossing, steps, 0) else panic("nothing can pass these limits")
+}
+
+fn drawn(rows: Size, draw: fn(edit Frame)) -> Grid {
+  var frame = Frame.new((80, rows))
+  draw(edit frame)
+  Grid.of(frame)
+}
+
+// Reads back each part of the screen that has readings, at every beat.
+fn expect_legible(level: Level) {
+  var game = Game.new(level.shift), model = Model.new(level)
+  for move in level.solution {
+    for index, gauge in model.gauges() {
+      expect_meter(drawn(3, (edit frame) => curves.draw(edit frame, game, index)), model, gauge, 1)
+    }
+
+    expect_preview(drawn(7, (edit frame) => forecast.draw(edit frame, game)), model)
+    holds = List.filled(model.beats_left, Move.hold)
+    planned = drawn(7, (edit frame) => plan_table.draw(edit frame, game, Plan.new(level.shift), 0))
+    expect_table(planned, model.planned(holds), holds, 1)
+
+    _ = game.play(move)
+    model.advance(move)
+  }
+}
+
+test "every reading is whole and apart, under any traffic" (lesson: Lesson, traffic: Traffic) {
+  expect_legible(unlimited(lesson, traffic))
+}
+
+test "every reading is whole and apart, under convoys of the heaviest trucks" {
+  expect_legible(unlimited(each(1..=8), List.filled(each(3, 4, 6, 16), some(Weight(9)))))
 }
