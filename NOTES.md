@@ -33,6 +33,9 @@
 - Relief never passes a limit, and a reading that equals the limit is safe.
 - A truck that leaves the deck on the beat of an overload scores.
 - The preview goes on past an overload, with exact sums, to show how much relief is needed.
+- Every reading is shown whole, with a space between it and the next number or word. In the preview,
+  each is under its beat's number. A column leaves its place under the deck only to make room for a
+  reading of -100 or less, and the farthest beats are left out only if no spacing would fit them.
 - A level's target is its known sequence's score, and the gate stays open for a few beats longer than
   that sequence takes. A target isn't necessarily the best possible score.
 - A made-up level's tip promises companions only if its known sequence gets every marked truck
@@ -85,7 +88,7 @@
 - Enter stops when there's no decision left, and undo takes its moves back one by one.
 - The plan's table runs from the next beat to where a truck admitted on the gate's last beat would be
   on the last cell. It scrolls to show the cursor and the ten beats after it, as far as they go. Its
-  readings go on past an overload, and its numbers never run together.
+  readings go on past an overload.
 - While planning, the line, the bridge and the gauges show how things would stand just before the
   cursor's move, even past an overload. The gate is drawn closed while a gauge is over its limit.
 - While planning, the header keeps the real figures and says "Planning". If there's no room, it

@@ -32,8 +32,9 @@ pub fn reading_color(gauge: Gauge, reading: Int) -> Color {
 // The bar is empty under relief, and full from the limit on.
 fn draw_meter(edit frame: Frame, row: Int, gauge: Gauge, reading: Int) {
   color = reading_color(gauge, reading)
-  frame.put(1, row, "{reading}".pad_start(3), Style { color, bold: true })
-  frame.put(5, row, "limit {gauge.limit}", Style { dim: true })
+  figure = "{reading}".pad_start(3)
+  frame.put(1, row, figure, Style { color, bold: true })
+  frame.put(2 + figure.size, row, "limit {gauge.limit}", Style { dim: true })
   for column in 0..meter_columns {
     if reading * meter_columns >= (column + 1) * gauge.limit {
       frame.put(1 + column, row + 1, "━", Style { color })
