@@ -44,7 +44,8 @@ gauge's readings for the beats ahead, if you admit or hold now and nothing else 
 The preview can't show a companion that hasn't entered yet. The plan can: it has a move for each beat
 until the gate closes, and its table takes the preview's place. The bridge shows how things would
 stand just before the cursor's move, and the status says how the whole plan would end. Your real
-moves are written into it too, so after an undo or a retry, a failed attempt is there to mend.
+moves are written into it too, so after an undo or a retry, a failed attempt is there to mend. Each
+level keeps its own plan until you quit.
 
 | Key | What it does in the plan |
 |-|-|

@@ -1,4 +1,4 @@
-// The player's session: the level, the game on it, the plan and the best scores. This module knows
+// The player's session: the level, the game on it, the plans and the best scores. This module knows
 // nothing about the screen.
 import ./campaign { LevelNumber }
 import ./demo { Demo }
@@ -12,7 +12,8 @@ pub type HelpPage = playing | planning
 
 // `past` has the game as it was before each of the player's decisions. A `demo` has a game of
 // its own, so watching one changes neither the player's game nor a best score. There's a
-// `cursor` while the plan is open, which is 0 on the next beat.
+// `cursor` while the plan is open, which is 0 on the next beat. `left_plans` has each level's plan
+// as it was when the player last left it, and is frozen because every key copies the App.
 pub type App {
   pub readonly number: LevelNumber,
   pub readonly level: Level,
@@ -23,6 +24,7 @@ pub type App {
   pub help: HelpPage? = none,
   past: List<Game> = [],
   best_scores: Map<LevelNumber, Int> = Map(),
+  left_plans: Frozen<Map<LevelNumber, Plan>> = Frozen.of(Map()),
 }
   // The player is always on the level's own shift, even after an undo, so its target can be won.
   claim identical(@game.shift, @level.shift)
@@ -166,8 +168,9 @@ pub fn App.play_plan(edit self) {
 // Returns the best score that a game on this level has ended with.
 pub fn App.best_score(self) -> Int? { @best_scores.get(@number) }
 
-// Starts the level that's this many after the current one, if there is one. A shift whose last
-// trucks are rolling then counts toward the best score of the level that's left.
+// Starts the level that's this many after the current one, if there is one, with the plan that was
+// left there. A shift whose last trucks are rolling counts toward the best of the level that's
+// left.
 pub fn App.change_level(edit self, step: Int) {
   claim if 1 <= old @number + step <= Int.max_value() {
     @number == old @number + step and counts_rolling_shift(self, old self)
@@ -178,5 +181,7 @@ pub fn App.change_level(edit self, step: Int) {
   sum = @number.checked_add(step) else return
   number = LevelNumber.of(sum) else return
   @skip_wait()
-  self = App { ..App.new(number), best_scores: @best_scores }
+  @left_plans.edit_value(plans => { plans[@number] = @plan })
+  self = App { ..App.new(number), best_scores: @best_scores, left_plans: @left_plans }
+  if @left_plans.value.get(number) is some(left) { @plan = left }
 }

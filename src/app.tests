@@ -81,13 +81,19 @@ test "rolling on and refused moves aren't written into the plan" {
   expect app.game.phase() is :overloaded and app.planned() == "aaa.a.a"
 }
 
-test "only a real change of level starts a new plan" {
+test "a level starts with a new plan, and has its own again when the player comes back" {
   var app = App.new(1)
   app.play(:admit)
   app.change_level(-1)
   expect app.planned() == "a"
   app.change_level(1)
   expect app.plan.moves == List.filled(25, Move.hold)
+  app.play(:detour)
   app.change_level(-1)
-  expect app.plan.moves == List.filled(17, Move.hold)
+  expect app.planned() == "a" and app.plan.moves.size == 17 and app.game == App.new(1).game
+  app.play_all([:hold, :admit])
+  app.change_level(1)
+  expect app.planned() == "d"
+  app.change_level(-1)
+  expect app.planned() == ".a"
 }

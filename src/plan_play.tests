@@ -27,7 +27,10 @@ data Draft { moves: List<Move>, trucks: Int, last_beat: Int, cursor: Int = 1 }
 fn Draft.of(visit: Visit) -> Draft {
   model = visit.model
   Draft {
-    moves: List.filled_by(model.beats_left, at => visit.plan.get(model.beats_left - at) else :hold),
+    moves: List.filled_by(
+      model.beats_left,
+      at => visit.plans.get((visit.number, model.beats_left - at)) else :hold,
+    ),
     trucks: model.line.size,
     last_beat: model.beats_left + model.deck.size - 1,
   }
@@ -80,7 +83,10 @@ fn plan(edit visit: Visit, edit player: Player, turn: Turn) {
     expect_plan(player.grid(), visit.model, draft.moves, draft.cursor)
   }
 
-  for at, move in draft.moves { visit.plan[visit.model.beats_left - at] = move }
+  for at, move in draft.moves {
+    visit.plans[(visit.number, visit.model.beats_left - at)] = move
+  }
+
   _ = player.press(if turn.enters { "\r" } else { "t" })
   for move in draft.moves.first_items(if turn.enters { draft.cursor - 1 } else { 0 }) {
     if visit.model.is_open() { visit.make(move) }

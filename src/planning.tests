@@ -219,7 +219,7 @@ test "Enter makes a winning plan's moves, and undo takes back the last" {
   expect player.moves(7) == "5t . . . . . ×"
 }
 
-test "Enter stops at an overload, and the plan lasts until the level changes" {
+test "Enter stops at an overload, and the plan outlasts a retry and a change of level" {
   var player = after(4, "taaaaaaa")
   expect player.status().starts_with("The plan overloads gauge A in 3 beats, at 56,")
   ended = player.press("\r")
@@ -228,7 +228,18 @@ test "Enter stops at an overload, and the plan lasts until the level changes" {
   _ = player.press("rt")
   expect player.moves(7) == "2t 9! 4t 6! 5t 7! ?"
   _ = player.press("tnpt")
-  expect player.row(1)[..19] == List.filled(19, Text("."))
+  expect player.moves(7) == "2t 9! 4t 6! 5t 7! ?"
+}
+
+test "each level keeps its own plan" {
+  var player = after(1, "tahhhaahhhaatnt")
+  expect player.row(1)[..25] == List.filled(25, Text("."))
+  _ = player.press("ahhhhhahhahhhaahhahatpt")
+  expect player.status() == "The plan is safe, and scores 17 of 17."
+  expect player.header().ends_with("Planning   Score 0 of 17   Gate closes in 17")
+  screen = player.press("tnt")
+  expect player.status() == "The plan is safe, and scores 31 of 31."
+  expect player.press("u") == screen
 }
 
 test "a detour that comes after the overload costs nothing" {

@@ -92,14 +92,14 @@ pub type Action =
 type Actions = List<Action> where it.size <= 30
 pub type StartingLevel = Int where 1 <= it <= last_level
 
-// `past` has the model as it was before each decision. `plan` has the moves by the beats that are
-// left before the gate closes, and any that it lacks is a hold.
+// `past` has the model as it was before each decision. `plans` has the moves by their level and the
+// beats that are left before the gate closes, and any that it lacks is a hold.
 pub data Visit {
   number: Int,
   model: Model,
   past: List<Model> = [],
   best: Map<Int, Int> = Map(),
-  plan: Map<Int, Move> = Map(),
+  plans: Map<(Int, Int), Move> = Map(),
 }
 
 fn Visit.play(edit self, edit player: Player, move: Move) {
@@ -111,7 +111,7 @@ pub fn Visit.make(edit self, move: Move) {
   if not @model.allows(move) { return }
   if @model.is_open() {
     @past.push(@model)
-    @plan[@model.beats_left] = move
+    @plans[(@number, @model.beats_left)] = move
   }
 
   @model.advance(move)
@@ -126,7 +126,6 @@ fn Visit.roll_out(edit self) {
 
 fn Visit.start(edit self, number: Int) {
   @roll_out()
-  if number != @number { @plan = Map() }
   (@number, @model, @past) = (number, Model.new(level_at(number)), [])
 }
 
