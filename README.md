@@ -56,8 +56,12 @@ level keeps its own plan until you quit.
 | `i` | Insert a hold, so the moves from there on come a beat later |
 | `x` | Remove the move, so later ones come a beat sooner, and a hold fills the end |
 | `c` | Turn the moves from the cursor on into holds |
+| `u` | Take back the last edit that changed the plan, and go to its beat |
 | Enter | Close the plan, and really make the moves before the cursor |
 | `t` or Esc | Close the plan |
+
+Each further `u` takes back the edit before, but never a real move. Closing the plan, and undo or retry
+in the game, keep those steps. A real decision or a change of level forgets them.
 
 The Plan row has `4t` or `6!` for an admit, `d4t` or `d6!` for a detour, `.` for a hold, `?` for a
 move that has no truck left, and `×` once the gate has closed. Under each move are the gauges'

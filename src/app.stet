@@ -10,6 +10,10 @@ import ./planned { follows, holds_until, score_at }
 
 pub type HelpPage = playing | planning
 
+// A change to the plan. `beat` counts from the start of the shift, since the game can be undone or
+// retried before the edit is.
+data Edit { before: Plan, beat: Size }
+
 // `past` has the game as it was before each of the player's decisions. A `demo` has a game of
 // its own, so watching one changes neither the player's game nor a best score. There's a
 // `cursor` while the plan is open, which is 0 on the next beat. `left_plans` has each level's plan
@@ -23,6 +27,7 @@ pub type App {
   pub demo: Demo? = none,
   pub help: HelpPage? = none,
   past: List<Game> = [],
+  edits: List<Edit> = [],  // since the last decision or change of level
   best_scores: Map<LevelNumber, Int> = Map(),
   left_plans: Frozen<Map<LevelNumber, Plan>> = Frozen.of(Map()),
 }
@@ -50,6 +55,7 @@ pub fn App.play(edit self, move: Move) {
   if @game.phase() is :open {
     @past.push(@game)
     @plan.write(@game.beat, move)
+    @edits.clear()
   }
 
   if @game.play(move) and @game.is_over() {
@@ -141,7 +147,19 @@ pub fn App.edit_plan(edit self, command: Command) {
   claim is_same_but_for_plan(self, old self)
 
   cursor = @cursor else return
+  before = copy @plan
   @cursor = editor.apply(edit @plan, @game, cursor, command)
+  if @plan != before { @edits.push(Edit { before, beat: @game.beat + cursor }) }
+}
+
+// Takes back the last edit that changed the plan, and puts the cursor where that was done.
+pub fn App.undo_edit(edit self) {
+  claim is_same_but_for_plan(self, old self)
+
+  if @cursor is none { return }
+  last = @edits.pop() else return
+  @plan = last.before
+  @cursor = last.beat - @game.beat
 }
 
 // Closes the plan, and really makes the moves before its cursor, while there's a decision left.

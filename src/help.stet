@@ -50,6 +50,7 @@ fn planning() {
     key("i", "insert a hold, if the gate's last beat is a hold")
     key("x", "remove the move, so later ones come a beat sooner")
     key("c", "turn the moves from the cursor on into holds")
+    key("u", "take back the last edit, but never a real move")
     key("Enter", "close the plan, and make the moves before the cursor")
   })
 

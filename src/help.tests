@@ -105,6 +105,10 @@ fn planning_statements() -> List<(Text, Bool)> {
       does_the_same("tada" + left + left + "c", "ta"),
     ),
     (
+      "u take back the last edit, but never a real move",
+      does_the_same("tadu", "ta") and does_the_same("tdtatu", "at"),
+    ),
+    (
       "Enter close the plan, and make the moves before the cursor",
       does_the_same("tada" + left + "\r", "ad"),
     ),

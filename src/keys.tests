@@ -9,16 +9,17 @@ test "A admits a truck, and then Q quits" {
 }
 
 // Each place is reached by typing its keys on level 2, and then giving the terminal its size.
-table Place  | keys: Str | columns: Int | rows: Int | shows: Str {
-  playing    | "ah"      | 80           | 24        | "Gate closes in 23"
-  rolling    | "adddddd" | 80           | 24        | "rolling across"
-  finished   | "ddddddd" | 80           | 24        | "Shift over"
-  overloaded | "aaah"    | 80           | 24        | "Overload!"
-  help       | "ah?"     | 80           | 24        | "Press Enter to play"
-  plan_help  | "aht?"    | 80           | 24        | "opens the plan"
-  watching   | "ahs"     | 80           | 24        | "The known safe sequence"
-  planning   | "ahdaut"  | 80           | 24        | "Planning"
-  too_small  | "ah"      | 40           | 10        | "Make the terminal"
+table Place  | keys: Str    | columns: Int | rows: Int | shows: Str {
+  playing    | "ah"         | 80           | 24        | "Gate closes in 23"
+  rolling    | "adddddd"    | 80           | 24        | "rolling across"
+  finished   | "ddddddd"    | 80           | 24        | "Shift over"
+  overloaded | "aaah"       | 80           | 24        | "Overload!"
+  help       | "ah?"        | 80           | 24        | "Press Enter to play"
+  plan_help  | "aht?"       | 80           | 24        | "opens the plan"
+  watching   | "ahs"        | 80           | 24        | "The known safe sequence"
+  planning   | "ahdaut"     | 80           | 24        | "Planning"
+  edited     | "ahtd\x1b[H" | 80           | 24        | "Planning"
+  too_small  | "ah"         | 40           | 10        | "Make the terminal"
 }
 
 fn player_at(place: Place) -> Player {
@@ -76,7 +77,7 @@ test "other keys do nothing, wherever the player is" {
   place = each(Place.all)
   taken = match place {
     :playing => "ahdursnpqt ?"
-    :planning => "ahdixcqt ?"
+    :planning | :edited => "ahdixcuqt ?"
     else => "ahdursnpq ?"
   }
 

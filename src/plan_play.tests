@@ -4,7 +4,7 @@ import ./campaign { level_at }
 import ./game { Move }
 import ./model { Model }
 import ./plan_board { expect_plan }
-import ./play { Action, StartingLevel, Visit }
+import ./play { Action, Edit, StartingLevel, Visit }
 import ./player { Player }
 
 table Stroke | keys: Str {
@@ -18,7 +18,8 @@ table Stroke | keys: Str {
   right      | "\x1b[C"
   home       | "\x1b[H"
   end        | "\x1b[F"
-  ignored    | "ursnp"
+  undo       | "u"
+  ignored    | "rsnp"
 }
 
 // A plain model of the open plan. `moves` runs from the next beat, on which `cursor` is 1.
@@ -63,8 +64,23 @@ fn Draft.press(edit self, stroke: Stroke) {
     :right => if @cursor < @last_beat { @cursor += 1 }
     :home => @cursor = 1
     :end => @cursor = @last_truck() + 1
-    :ignored => {}
+    :undo | :ignored => {}
   }
+}
+
+// Keeps the visit's plan and its edits up to date with the draft.
+fn press(edit visit: Visit, edit draft: Draft, stroke: Stroke) {
+  beats_left = visit.model.beats_left
+  if stroke is :undo and visit.edits.pop() is some(last) {
+    visit.plans = last.plans
+    draft = Draft { ..Draft.of(visit), cursor: beats_left - last.beats_left + 1 }
+  }
+
+  before = copy draft
+  draft.press(stroke)
+  if draft.moves == before.moves { return }
+  visit.edits.push(Edit { plans: visit.plans, beats_left: beats_left - before.cursor + 1 })
+  for at, move in draft.moves { visit.plans[(visit.number, beats_left - at)] = move }
 }
 
 // A key is repeated, so that random plans reach the gate's last beat and the end of the line.
@@ -73,22 +89,18 @@ type Strokes = List<(Stroke, Repeats)> where it.size <= 8
 data Turn { action: Action, strokes: Strokes, enters: Bool }
 type Turns = List<Turn> where it.size <= 5
 
-fn plan(edit visit: Visit, edit player: Player, turn: Turn) {
+fn plan(edit visit: Visit, edit player: Player, strokes: [(Stroke, Repeats)], enters: Bool) {
   var draft = Draft.of(visit)
   _ = player.press("t")
   expect_plan(player.grid(), visit.model, draft.moves, draft.cursor)
-  for (stroke, repeats) in turn.strokes {
-    for _ in 0..repeats { draft.press(stroke) }
+  for (stroke, repeats) in strokes {
+    for _ in 0..repeats { press(edit visit, edit draft, stroke) }
     _ = player.press(stroke.keys.repeat(repeats))
     expect_plan(player.grid(), visit.model, draft.moves, draft.cursor)
   }
 
-  for at, move in draft.moves {
-    visit.plans[(visit.number, visit.model.beats_left - at)] = move
-  }
-
-  _ = player.press(if turn.enters { "\r" } else { "t" })
-  for move in draft.moves.first_items(if turn.enters { draft.cursor - 1 } else { 0 }) {
+  _ = player.press(if enters { "\r" } else { "t" })
+  for move in draft.moves.first_items(if enters { draft.cursor - 1 } else { 0 }) {
     if visit.model.is_open() { visit.make(move) }
   }
 }
@@ -98,9 +110,35 @@ test "any mix of planning and play agrees with the model" (start: StartingLevel,
   var visit = Visit { number: start, model: Model.new(level_at(start)) }
   for turn in turns {
     visit.act(edit player, turn.action)
-    if visit.model.is_open() { plan(edit visit, edit player, turn) } else { _ = player.press("t") }
+    if visit.model.is_open() {
+      plan(edit visit, edit player, turn.strokes, turn.enters)
+    } else {
+      _ = player.press("t")
+    }
+
     visit.expect_shown(edit player)
   }
+}
+
+type Actions = List<Action> where it.size <= 3
+
+test "whatever comes between, the plan and its undo agree with the model" (
+  start: StartingLevel,
+  strokes: Strokes,
+  between: Actions,
+) {
+  var player = Player.new(level: start)
+  var visit = Visit { number: start, model: Model.new(level_at(start)) }
+  for action in [Action.move(:admit), :move(:hold)] { visit.act(edit player, action) }
+  plan(edit visit, edit player, [(Stroke.detour, Repeats(2))] + strokes, enters: false)
+  for action in between { visit.act(edit player, action) }
+  while visit.number != start {
+    visit.act(edit player, if visit.number < start { :next_level } else { :previous_level })
+  }
+
+  if not visit.model.is_open() { visit.act(edit player, :retry) }
+  plan(edit visit, edit player, [(:undo, 1), (:undo, 2), (:undo, 20), (:undo, 20)], enters: false)
+  visit.expect_shown(edit player)
 }
 
 // The tests below need no model. They start with a level's safe sequence in the plan, and this many

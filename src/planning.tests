@@ -242,6 +242,51 @@ test "each level keeps its own plan" {
   expect player.press("u") == screen
 }
 
+test "u takes back a clear, and then each write that changed the plan" {
+  var player = after(1, "tahhhaahhhaa" + home + "ctt")
+  for (score, cursor) in [(17, 1), (14, 11), (9, 10), (7, 6), (3, 5), (0, 1), (0, 1)] {
+    _ = player.press("u")
+    expect player.status() == "The plan is safe, and scores {score} of 17."
+    expect player.cursor() == cursor
+  }
+}
+
+test "u takes back a remove, but not a real move or an edit from before one" {
+  var player = after(1, "tahhhaahhhaa" + home + right + "x")
+  expect player.status() == "The plan overloads gauge A in 6 beats, at 44, and scores 0 of 17."
+  _ = player.press("U")
+  expect player.status() == "The plan is safe, and scores 17 of 17."
+  screen = player.press("ctat")
+  expect player.status() == "The plan is safe, and scores 3 of 17."
+  expect player.press("u") == screen and screen.contains("  6 limit 40")
+  expect player.header().ends_with("Gate closes in 16")
+}
+
+test "undo and retry in the game keep the edits, and u goes to the edit's own beat" {
+  var player = after(1, "ahtdturt")
+  expect player.moves(4) == "3t . d4t ."
+  _ = player.press("u")
+  expect player.moves(4) == "3t . . ." and player.cursor() == 3
+}
+
+test "keys that make no decision and change no level keep the edits" {
+  var player = after(1, "tad" + home + each("\rt", "tpt", "tsst", "??", right.repeat(30)) + "u")
+  expect player.screen() == after(1, "ta").screen()
+}
+
+test "a decision forgets the edits, even if it's the planned move, or is undone" {
+  var player = after(1, "tad" + each("taut", left + "\rut"))
+  screen = player.screen()
+  expect player.moves(3) == "3t d4t ." and player.press("u") == screen
+}
+
+test "u brings back a move with no truck that an insert pushed off the end" {
+  var player = after(1, "t" + "d".repeat(17) + home)
+  before = player.screen()
+  expect player.press("i") != before and player.press("u") == before
+  expect player.app.plan.moves == List.filled(17, Move.detour)
+}
+
 test "a detour that comes after the overload costs nothing" {
   var player = after(4, "taadd")
   expect player.moves(4) == "2t 9! d4t d6!"

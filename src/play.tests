@@ -92,6 +92,9 @@ pub type Action =
 type Actions = List<Action> where it.size <= 30
 pub type StartingLevel = Int where 1 <= it <= last_level
 
+// The plans as they were before an edit, and the beats that are left where it was made.
+pub data Edit { plans: Map<(Int, Int), Move>, beats_left: Int }
+
 // `past` has the model as it was before each decision. `plans` has the moves by their level and the
 // beats that are left before the gate closes, and any that it lacks is a hold.
 pub data Visit {
@@ -100,6 +103,7 @@ pub data Visit {
   past: List<Model> = [],
   best: Map<Int, Int> = Map(),
   plans: Map<(Int, Int), Move> = Map(),
+  edits: List<Edit> = [],
 }
 
 fn Visit.play(edit self, edit player: Player, move: Move) {
@@ -112,6 +116,7 @@ pub fn Visit.make(edit self, move: Move) {
   if @model.is_open() {
     @past.push(@model)
     @plans[(@number, @model.beats_left)] = move
+    @edits = []
   }
 
   @model.advance(move)
@@ -126,6 +131,7 @@ fn Visit.roll_out(edit self) {
 
 fn Visit.start(edit self, number: Int) {
   @roll_out()
+  if number != @number { @edits = [] }
   (@number, @model, @past) = (number, Model.new(level_at(number)), [])
 }
 

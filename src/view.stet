@@ -25,7 +25,7 @@ const rolling_keys = "Enter skip, u undo, r retry, s solve, n/p level, ? help, q
 const ended_keys = "n next level, u undo, r retry, s solve, p previous, ? help, q quit"
 
 const plan_keys =
-  "←→ move, a/h/d write, i insert, x remove, c clear, Enter play, t close, ? help, q quit"
+  "←→ move, a/h/d write, i ins, x del, c clear, u undo, Enter play, t close, ? help, q quit"
 
 const demo_keys = "Space pause or resume, s back to your game, q quit"
 
@@ -101,6 +101,7 @@ fn handle_plan(edit app: App) {
   if is_typed('i') { app.edit_plan(:insert) }
   if is_typed('x') { app.edit_plan(:remove) }
   if is_typed('c') { app.edit_plan(:clear) }
+  if is_typed('u') { app.undo_edit() }
   if ui.is_pressed(:enter) { app.play_plan() }
   if is_either_pressed('t', :escape) { app.close_plan() }
   if is_typed('?') { app.help = :planning }

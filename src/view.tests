@@ -28,7 +28,7 @@ test "the last line has the keys that are of use now" {
   expect screen_after("")
     .contains(" a admit h hold d detour t plan u undo r retry s solve n/p level ? help q quit")
   expect screen_after("t")
-    .contains(" ←→ move a/h/d write i insert x remove c clear Enter play t close ? help q quit")
+    .contains(" ←→ move a/h/d write i ins x del c clear u undo Enter play t close ? help q quit")
   expect screen_after("aaah").contains("n next level  u undo")
   expect screen_after("s").contains("Space pause or resume")
 }
