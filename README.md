@@ -30,6 +30,9 @@ by `n`, `p` or `r` while they do, the shift still counts toward that level's bes
 wait, skip or leave, it ends the same way, so an overload that was coming still happens. The status
 counts down to it.
 
+Scores and plans aren't saved. So once you've made a move or changed a plan, `q` asks first: `y` quits,
+and `n` or Esc goes back. Ctrl-C always quits at once, and so does `q` in a terminal that's too small.
+
 A capital does just what its small letter does, so Caps Lock makes no difference.
 
 A truck that would pass one of this bridge's limits by itself has `!` in place of its `t`, as in

@@ -26,6 +26,8 @@ pub type App {
   pub readonly cursor: Size? = none,
   pub demo: Demo? = none,
   pub help: HelpPage? = none,
+  pub is_asking_to_quit: Bool = false,
+  pub readonly has_begun: Bool = false,  // a move has been made or a plan changed, on any level
   past: List<Game> = [],
   edits: List<Edit> = [],  // since the last decision or change of level
   best_scores: Map<LevelNumber, Int> = Map(),
@@ -56,6 +58,7 @@ pub fn App.play(edit self, move: Move) {
     @past.push(@game)
     @plan.write(@game.beat, move)
     @edits.clear()
+    @has_begun = true
   }
 
   if @game.play(move) and @game.is_over() {
@@ -149,7 +152,10 @@ pub fn App.edit_plan(edit self, command: Command) {
   cursor = @cursor else return
   before = copy @plan
   @cursor = editor.apply(edit @plan, @game, cursor, command)
-  if @plan != before { @edits.push(Edit { before, beat: @game.beat + cursor }) }
+  if @plan != before {
+    @edits.push(Edit { before, beat: @game.beat + cursor })
+    @has_begun = true
+  }
 }
 
 // Takes back the last edit that changed the plan, and puts the cursor where that was done.
@@ -200,6 +206,12 @@ pub fn App.change_level(edit self, step: Int) {
   number = LevelNumber.of(sum) else return
   @skip_wait()
   @left_plans.edit_value(plans => { plans[@number] = @plan })
-  self = App { ..App.new(number), best_scores: @best_scores, left_plans: @left_plans }
+  self = App {
+    ..App.new(number),
+    best_scores: @best_scores,
+    left_plans: @left_plans,
+    has_begun: @has_begun,
+  }
+
   if @left_plans.value.get(number) is some(left) { @plan = left }
 }

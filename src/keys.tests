@@ -1,10 +1,10 @@
 // Checks which keys the game takes, wherever the player is.
 import ./player { Player }
 
-test "A admits a truck, and then Q quits" {
+test "A admits a truck, and then Q and Y quit" {
   var player = Player.new()
   expect player.press("A").contains("● 3t▙")
-  _ = player.press("Q")
+  _ = player.press("QY")
   expect player.session.has_quit()
 }
 
@@ -19,6 +19,7 @@ table Place  | keys: Str    | columns: Int | rows: Int | shows: Str {
   watching   | "ahs"        | 80           | 24        | "The known safe sequence"
   planning   | "ahdaut"     | 80           | 24        | "Planning"
   edited     | "ahtd\x1b[H" | 80           | 24        | "Planning"
+  asking     | "ahq"        | 80           | 24        | "Quit?"
   too_small  | "ah"         | 40           | 10        | "Make the terminal"
 }
 
@@ -50,7 +51,7 @@ data Stroke { key: u8, is_capital: Bool, then_waits: Bool }
 type Strokes = List<Stroke> where it.size <= 40
 
 test "a game goes the same way in any mix of capitals" (place: Place, strokes: Strokes) {
-  keys = "aaahhhdursnpqtixc ?"
+  keys = "aaahhhdursnpqytixc ?"
   var small = player_at(place), mixed = player_at(place)
   for stroke in strokes {
     key = "{Char(keys[stroke.key % keys.size])}"
@@ -78,6 +79,7 @@ test "other keys do nothing, wherever the player is" {
   taken = match place {
     :playing => "ahdursnpqt ?"
     :planning | :edited => "ahdixcuqt ?"
+    :asking => "yn"
     else => "ahdursnpq ?"
   }
 
@@ -110,8 +112,8 @@ test "D detours, U undoes that, and S goes to the safe sequence and back" {
   expect player.press("S") == undone
 }
 
-test "Q quits from every place" {
+test "Q and Y quit from every place" {
   var player = player_at(each(Place.all))
-  _ = player.press("Q")
+  _ = player.press("QY")
   expect player.session.has_quit()
 }

@@ -12,27 +12,28 @@ with Env = FakeEnv.new(),
   Stdout, Console = FakeStdout.new(),
   Terminal = FakeTerminal.new()
 
-test "q quits, and the terminal is put back" {
+test "q and y quit, and the terminal is put back" {
   // If the q were lost, the program would rightly keep running.
   run_as_written()
   Stdin.after(1s, "\ra")
-  Stdin.after(2s, "q")
+  Stdin.after(2s, "qy")
   expect main() == 0 and Terminal.mode is :normal
   expect Stdout.out.contains("Press Enter to play") and Stdout.out.contains("First shift")
 }
 
 test "Q quits with status 0 from a game, the help, the safe sequence and a small terminal" {
   run_as_written()
-  (keys, columns, rows) = each(("\rA", 80, 24), ("", 80, 24), ("\rS", 80, 24), ("", 40, 10))
+  (keys, columns, rows) =
+    each(("\rAQY", 80, 24), ("\rQ", 80, 24), ("Q", 80, 24), ("\rSQ", 80, 24), ("Q", 40, 10))
   (Terminal.columns, Terminal.rows) = (columns, rows)
-  Stdin.after(1s, keys + "Q")
+  Stdin.after(1s, keys)
   Stdin.after(2s, "\x03")  // If Q is ignored, this ends the test.
   expect main() == 0 and Terminal.mode is :normal
 }
 
-test "Ctrl-C isn't a success" {
+test "Ctrl-C quits at once, and isn't a success" {
   run_as_written()
-  Stdin.after(1s, "\x03")
+  Stdin.after(1s, each("", "\ra", "\raq") + "\x03")
   expect main() == 130
 }
 
@@ -78,8 +79,8 @@ test "keys that arrive together skip the wait, or count the shift that they leav
   )
 
   Stdin.after(1s, "\rahhhaahhhaa" + keys)
-  Stdin.after(1100ms, "q")
-  expect main() == 0 and last_frame().text().contains(shown)
+  Stdin.after(1100ms, "\x03")  // After a q, the last frame would be its question.
+  expect main() == 130 and last_frame().text().contains(shown)
 }
 
 test "the plan reads the same in capitals with no color, and its cursor and overloads stand out" {
@@ -88,8 +89,8 @@ test "the plan reads the same in capitals with no color, and its cursor and over
   Env.vars["NO_COLOR"] = "1"
   Env.arguments = ["--level", "2"]
   Stdin.after(1s, "TAHHA")
-  Stdin.after(2s, "Q")
-  expect main() == 0
+  Stdin.after(2s, "\x03")
+  expect main() == 130
 
   var player = Player.new(level: 2)
   frame = last_frame()

@@ -10,6 +10,8 @@ pub const right = "\x1b[C"
 pub const home = "\x1b[H"
 pub const end = "\x1b[F"
 
+pub const quit_question = "Quit? Scores and plans aren't saved. y quits, n goes back."
+
 pub data Player { app: App, session: ui.Session }
 
 pub fn Player.new(size: (Int, Int) = (80, 24), level: LevelNumber = 1) -> Player {

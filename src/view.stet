@@ -13,6 +13,8 @@ import ./plan_table
 import ./scene
 import ./status
 
+const title = "Wave Them onto the Bridge"
+
 // Once there's nothing left to decide, the trucks roll on by themselves at this pace.
 const rolling_beat = 160ms
 const demo_beat = 600ms
@@ -34,6 +36,9 @@ pub fn show(edit app: App) {
   ui.with_size((columns, rows) => {
     if columns < screen_columns or rows < screen_rows {
       ui.text("Make the terminal at least {screen_columns} by {screen_rows}, or press q to quit.")
+      if is_typed('q') { ui.quit() }
+    } else if app.is_asking_to_quit {
+      quit_dialog(edit app)
     } else if app.help is some(page) {
       help_dialog(edit app, page)
     } else {
@@ -50,10 +55,10 @@ pub fn show(edit app: App) {
       } else {
         handle_play(edit app)
       }
+
+      handle_quit(edit app)
     }
   })
-
-  if is_typed('q') { ui.quit() }
 }
 
 // A letter's capital counts too, since Caps Lock may be on.
@@ -64,14 +69,28 @@ fn is_typed(symbol: Char) -> Bool {
 fn is_either_pressed(letter: Char, other: Key) -> Bool { is_typed(letter) or ui.is_pressed(other) }
 
 fn help_dialog(edit app: App, page: HelpPage) {
-  ui.dialog("help", "Wave Them onto the Bridge", width: :fixed(76), gap: 1, () => {
+  ui.dialog("help", title, width: :fixed(76), gap: 1, () => {
     help.show(page)
     if ui.is_pressed(:left) { app.help = :playing }
     if ui.is_pressed(:right) { app.help = :planning }
     if is_either_pressed(' ', :enter) or is_either_pressed('?', :escape) { app.help = none }
 
     // A dialog takes every key.
-    if is_typed('q') { ui.quit() }
+    handle_quit(edit app)
+  })
+}
+
+fn handle_quit(edit app: App) {
+  if is_typed('q') {
+    if app.has_begun { app.is_asking_to_quit = true } else { ui.quit() }
+  }
+}
+
+fn quit_dialog(edit app: App) {
+  ui.dialog("quit", title, width: :fixed(76), () => {
+    ui.label("Quit? Scores and plans aren't saved. y quits, n goes back.", align: :center)
+    if is_typed('y') { ui.quit() }
+    if is_either_pressed('n', :escape) { app.is_asking_to_quit = false }
   })
 }
 

@@ -1,7 +1,7 @@
 import ./board { expect_board, label_of, status_of }
 import ./campaign { level_at }
 import ./model { Model }
-import ./player { Player }
+import ./player { Player, quit_question }
 
 fn screen_after(keys: Str) -> Text {
   var player = Player.new()
@@ -136,7 +136,8 @@ test "any keys leave a whole screen, at any size" (choices: List<u8>, wider: u8,
   for choice in choices.first_items(100) {
     events = player.session.active_events()
     player.session.send_event(events[choice % events.size])
-    expect player.wait(1, rolling_beat).contains("q quit")
+    screen = player.wait(1, rolling_beat)
+    expect screen.contains(if player.app.is_asking_to_quit { quit_question } else { "q quit" })
   }
 }
 
@@ -203,6 +204,6 @@ test "trucks stop rolling behind the help" {
 
 test "q quits from every screen" {
   var player = Player.new()
-  _ = player.press(each("q", "?q", "sq", "tq", "t?q", "aaahq"))
+  _ = player.press(each("q", "?q", "sq", "tq", "t?q", "aaahqy"))
   expect player.session.has_quit()
 }

@@ -38,6 +38,8 @@ fn main() {
   terminal.add("\x1b[F\r".bytes)
   wait_for(terminal, edit screen, "Shift over: 17t delivered")
   terminal.add("q".bytes)
+  wait_for(terminal, edit screen, "Quit? Scores and plans aren't saved.")
+  terminal.add("y".bytes)
 
   // Read to the end, since it can't end while the terminal's buffer is full.
   while tasks.limit_waits(10s, () => terminal.next()) is not none {}

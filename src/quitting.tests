@@ -1,0 +1,100 @@
+// Checks when q asks before it quits, and that being asked changes nothing.
+import ./player { Player, end, home, left, quit_question, right }
+
+fn after(keys: Str) -> Player {
+  var player = Player.new()
+  _ = player.press(keys)
+  player
+}
+
+fn Player.is_asking(edit self) -> Bool {
+  @screen().contains(quit_question) and not @session.has_quit()
+}
+
+fn Player.go_back(edit self, with_escape: Bool) {
+  if with_escape { @session.send_event(:key(:escape, :plain)) } else { @session.send_keys("n") }
+}
+
+test "q quits at once until a move is made or a plan is changed" {
+  looking = "t" + right + end + home
+  var player = after(each("", "?", "s", "nnp", "ur\r", looking, "thixcu", "t\r"))
+  _ = player.wait(30, 1s)
+  expect not player.press("q").contains(quit_question) and player.session.has_quit()
+}
+
+test "from then on it asks, on any level and even after an undo, and y quits" {
+  work = each("a", "h", "d", "au", "ar", "tat", "tdut", "th\r")
+  var player = after(work + each("", "n", "np") + each("", "t", "?", "t?", "s") + "q")
+  expect player.is_asking()
+  _ = player.press("y")
+  expect player.session.has_quit()
+}
+
+test "other keys don't answer, and n doesn't change the level too" {
+  var player = after("ahq")
+  _ = player.press("aqr\r \t" + left + right)
+  expect player.is_asking()
+  screen = player.press("n")
+  expect screen.contains("Level 1: ") and screen.contains(" 12 limit 40")
+  expect screen.contains("Gate closes in 15")
+  _ = player.press("QY")
+  expect player.session.has_quit()
+}
+
+test "the last trucks wait for the answer, and then roll on" {
+  var player = after("ahhhaahhhaa")
+  before = player.screen()
+  _ = player.press("q")
+  _ = player.wait(50, 100ms)
+  player.go_back(with_escape: true)
+  expect player.screen() == before and before.count("▙") == 5 and before.contains("rolling")
+  expect player.wait(1, 160ms) != before and player.press("\r").contains("Best 17 ")
+  expect player.press("nq").contains(quit_question)
+}
+
+test "the safe sequence waits for the answer, and then goes on unless it was paused" {
+  is_paused = each(false, true)
+  var player = after(if is_paused { "as " } else { "as" })
+  before = player.wait(2, 600ms)
+  _ = player.press("q")
+  _ = player.wait(5, 1s)
+  player.go_back(with_escape: each(false, true))
+  expect player.screen() == before and (player.wait(1, 600ms) == before) == is_paused
+}
+
+test "in a terminal that's too small, q quits at once" {
+  var player = after(each("a", "aq"))
+  player.session.resize(each((79, 24), (80, 23), (1, 1), (0, 0)))
+  _ = player.screen()
+  _ = player.press("q")
+  expect player.session.has_quit()
+}
+
+test "the question takes no answer unseen, and is still there when there's room again" {
+  var player = after("aq")
+  player.session.resize((79, 24))
+  _ = player.screen()
+  _ = player.press(each("y", "n"))
+  player.session.resize((80, 24))
+  expect player.is_asking()
+}
+
+type Choices = List<u8> where it.size <= 30
+
+fn keys_from(choices: Choices, keys: Str) -> Text {
+  choices.map(choice => "{Char(keys[choice % keys.size])}").join("")
+}
+
+test "going back is to just where the player was" (
+  earlier: Choices,
+  meanwhile: Choices,
+  with_escape: Bool,
+) {
+  var player = after("a" + keys_from(earlier, "aahhhdttursnpixc ?\r"))
+  (grid, app) = (player.grid(), copy player.app)
+  _ = player.press("q" + keys_from(meanwhile, "ahdturspixcq ?\r"))
+  _ = player.wait(3, 1s)
+  expect player.is_asking()
+  player.go_back(with_escape)
+  expect player.grid() == grid and player.app == app
+}
