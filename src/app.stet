@@ -38,13 +38,30 @@ pub type App {
   claim every earlier in @past { identical(earlier.shift, @level.shift) }
   // The player's game never goes on past a beat at which a gauge was over its limit.
   claim heeds_limits(@game) and every earlier in @past { heeds_limits(earlier) }
-  claim @plan.moves.size == @level.shift.beats
+  // A plan always has a move for each beat of its own level, however it came back.
+  claim @plan.moves.size == @level.shift.beats and @level.shift.beats == beats_on(@number)
+  claim every step in @edits { step.before.moves.size == @level.shift.beats }
+  claim every number, plan in @left_plans.value { plan.moves.size == beats_on(number) }
+  // Nothing that's done on one level changes or forgets another level's plan.
+  claim every method {
+    every number, plan in (old @left_plans).value {
+      number == old @number
+        or (@left_plans.value.get(number) == plan and (number != @number or @plan == plan))
+    }
+  }
   // A level's best score never goes down, and is never forgotten.
   claim every method {
     every number, score in old @best_scores {
       @best_scores.get(number) is some(now) and now >= score
     }
   }
+
+fn beats_on(number: LevelNumber) -> Int { campaign.level_at(number).shift.beats }
+
+// The plan is as it was, and so are the edits that can be taken back.
+spec fn keeps_plan(after: App, before: App) -> Bool {
+  after.plan == before.plan and after.edits == before.edits
+}
 
 pub fn App.new(number: LevelNumber) -> App {
   first = campaign.level_at(number)
@@ -53,6 +70,15 @@ pub fn App.new(number: LevelNumber) -> App {
 
 // A move that the game doesn't allow is ignored.
 pub fn App.play(edit self, move: Move) {
+  // A decision changes the plan only at its own beat, and leaves no edit to take back.
+  claim if (old @game).phase() is :open {
+    @edits.is_empty() and every beat, planned in old @plan.moves {
+      @plan.moves[beat] == if beat == old @game.beat { move } else { planned }
+    }
+  } else {
+    keeps_plan(self, old self)
+  }
+
   // Rolling on isn't a decision, so one undo goes back over all of it, and it isn't in the plan.
   if @game.phase() is :open {
     @past.push(@game)
@@ -79,7 +105,7 @@ pub fn App.skip_wait(edit self) {
   claim counts_rolling_shift(self, old self)
 
   // It isn't a decision, so it's neither in the plan nor a step for undo.
-  claim @plan == old @plan and identical(@past, old @past) and @number == old @number
+  claim keeps_plan(self, old self) and identical(@past, old @past) and @number == old @number
 
   while @game.phase() is :clearing {
     invariant if @game.phase() is :clearing or @game.beat == old @game.beat {
@@ -114,40 +140,51 @@ spec fn counts_score(after: App, before: App, score: Int) -> Bool {
 }
 
 pub fn App.undo(edit self) {
-  claim identical(@best_scores, old @best_scores)
+  claim identical(@best_scores, old @best_scores) and keeps_plan(self, old self)
 
   if @past.pop() is some(earlier) { @game = earlier }
 }
 
 // A shift whose last trucks are rolling counts toward the best score.
 pub fn App.restart(edit self) {
-  claim counts_rolling_shift(self, old self)
+  claim counts_rolling_shift(self, old self) and keeps_plan(self, old self)
 
   @skip_wait()
   @game = Game.new(@level.shift)
   @past.clear()
 }
 
-// Nothing but the plan and its cursor is different.
+// Planning has left the level, the game and the best scores as they were.
 spec fn is_same_but_for_plan(after: App, before: App) -> Bool {
   identical((after.number, after.level, after.game), (before.number, before.level, before.game))
     and identical((after.past, after.best_scores), (before.past, before.best_scores))
 }
 
 pub fn App.open_plan(edit self) {
-  claim is_same_but_for_plan(self, old self) and @plan == old @plan
+  claim is_same_but_for_plan(self, old self) and keeps_plan(self, old self)
 
   if @game.phase() is :open { @cursor = 0 }
 }
 
 pub fn App.close_plan(edit self) {
-  claim is_same_but_for_plan(self, old self) and @plan == old @plan
+  claim is_same_but_for_plan(self, old self) and keeps_plan(self, old self)
 
   @cursor = none
 }
 
 pub fn App.edit_plan(edit self, command: Command) {
   claim is_same_but_for_plan(self, old self)
+
+  // It's a step for undo just if it changes the plan.
+  claim if @plan == old @plan {
+    @edits == old @edits
+  } else {
+    old @cursor is some(cursor)
+      and @edits.last() is some(last)
+      and last.before == old @plan
+      and last.beat == @game.beat + cursor
+      and @edits == old @edits + [last]
+  }
 
   cursor = @cursor else return
   before = copy @plan
@@ -161,6 +198,14 @@ pub fn App.edit_plan(edit self, command: Command) {
 // Takes back the last edit that changed the plan, and puts the cursor where that was done.
 pub fn App.undo_edit(edit self) {
   claim is_same_but_for_plan(self, old self)
+  claim if old @cursor is not none and (old @edits).last() is some(last) {
+    @plan == last.before
+      and @edits + [last] == old @edits
+      and @cursor is some(cursor)
+      and @game.beat + cursor == last.beat
+  } else {
+    identical(self, old self)
+  }
 
   if @cursor is none { return }
   last = @edits.pop() else return
@@ -200,6 +245,13 @@ pub fn App.change_level(edit self, step: Int) {
     @number == old @number + step and counts_rolling_shift(self, old self)
   } else {
     identical(self, old self)
+  }
+
+  // The plan that's left is kept, a first visit has a new one, and no edit comes along.
+  claim if @number != old @number {
+    @left_plans.value.get(old @number) == old @plan
+      and ((old @left_plans).value.has(@number) or every move in @plan.moves { move is :hold })
+      and @edits.is_empty()
   }
 
   sum = @number.checked_add(step) else return
