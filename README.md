@@ -101,8 +101,14 @@ are drawn or put into words, are only tested.
   and how it said, with that score. Which gauge it names in an overload is only tested.
 - Enter in the plan makes the moves before the cursor, and stops short only when no decision is left.
   It leaves the plan as it was.
-- Opening, editing and closing the plan change nothing in the game, the level, what undo goes back to
-  or the best scores.
+- Opening, editing and closing the plan, and taking an edit back, change nothing in the game, the
+  level, what the game's undo goes back to or the best scores.
+- A level's plan changes only by an edit, by taking one back or by a real decision on that level, which
+  writes just its own beat. Coming back to a level gives the plan that was left there, and a first visit
+  gives all holds.
+- `u` in the plan gives back exactly the plan from before the last edit that changed it, with the
+  cursor on that edit's beat, and so on back. With no edit left, it does nothing. Closing the plan with
+  `t` or Esc, undo and retry keep the edits, and a decision or a change of level forgets them.
 
 **Skipping, leaving and best scores**
 - Skipping the wait ends the shift just as waiting would, even in an overload. It leaves the plan and
@@ -132,12 +138,16 @@ on the first hundred levels and on a sample of the rest. src/sequence.stet defin
   with a plain model at each beat: the score, the line, the trucks with their marks and colors,
   every gauge's meter, curve and boxes, every row of the preview and what it inverts, the warning,
   the stars and the overload message. The line and the tip are checked on a sample of later levels,
-  and the marks under `NO_COLOR` on level 2.
+  and the marks under `NO_COLOR` on level 2. That each reading is whole and apart from its neighbors
+  is checked on every bridge, under random traffic and the heaviest convoys. The warnings while the
+  last trucks roll are compared with how the shift then ends.
 - **The session.** The keys, undo, retry, changing the level and best scores are compared with that
   model in random play. That `s` shows the current level's sequence, its pace, the help and waiting
   in a small terminal are tested by examples. Each capital is compared with its small letter on each
   kind of screen, and in random play. Pressing Enter, `n`, `p` or `r` while the last trucks roll is
   compared with waiting, on random shifts, and examples check that one Enter does only one thing.
+- **Quitting.** Examples check when `q` asks, and that the trucks and the safe sequence wait. That
+  being asked changes nothing is checked after random play, with random keys pressed meanwhile.
 - **The plan.** What each of its keys does, and what real moves, undo, retry and a change of level
   do to it, are compared with a plain model in random play. So is its screen: the Plan row, the
   readings, the cursor, the scrolling, the picture and the status. Other tests read a plan off the
