@@ -1,15 +1,9 @@
-import ./player { Player, end, home, left, right }
+import ./player { end, home, left, right, screen_after }
 
 // Returns the help's words as the smallest screen shows them, without its border.
 fn shown_help(keys: Str = "?") -> Text {
-  var player = Player.new()
-  lines = player.press(keys).lines().filter(line => line.contains("│")).map(line => Text(line))
+  lines = screen_after(keys).lines().filter(line => line.contains("│")).map(line => Text(line))
   lines.join(" ").replace("│", " ").words().map(word => Text(word)).join(" ")
-}
-
-fn screen_after(keys: Str) -> Text {
-  var player = Player.new()
-  player.press(keys)
 }
 
 fn shows(keys: Str, text: Str) -> Bool { screen_after(keys).contains(text) }

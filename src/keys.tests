@@ -1,5 +1,5 @@
 // Checks which keys the game takes, wherever the player is.
-import ./player { Player }
+import ./player { Player, after }
 
 test "A admits a truck, and then Q and Y quit" {
   var player = Player.new()
@@ -24,8 +24,7 @@ table Place  | keys: Str    | columns: Int | rows: Int | shows: Str {
 }
 
 fn player_at(place: Place) -> Player {
-  var player = Player.new(level: 2)
-  _ = player.press(place.keys)
+  var player = after(2, place.keys)
   player.session.resize((place.columns, place.rows))
   expect player.screen().contains(place.shows)
   player
@@ -94,8 +93,7 @@ test "other keys do nothing, wherever the player is" {
 }
 
 test "level 1 can be won in a mix of capitals, and R, N and P work after it" {
-  var player = Player.new()
-  _ = player.press("?\rAHHHaaHhHAA")
+  var player = after(1, "?\rAHHHaaHhHAA")
   ended = player.wait(14, 1s)
   expect ended.contains("Score 17 of 17") and ended.contains("★★★ Shift over: 17t delivered.")
   expect player.press("R").contains("Best 17   Score 0 of 17   Gate closes in 17")

@@ -1,5 +1,5 @@
 // Checks that a player who sees no colors is told all that any other is.
-import ./board { expect_scene, expect_status, status_of }
+import ./board { expect_scene, expect_status }
 import ./campaign { LevelNumber, level_at }
 import ./model { Model }
 import ./player { Player }
@@ -22,7 +22,7 @@ test "a truck keeps its mark on the deck, and a stronger bridge marks fewer" {
 test "the longest line fits, and its whole tip shows" {
   var player = Player.new(level: 103)
   expect player.screen().contains("5t 7! 3t 5t 2t 7! 3t 4t 4t 8! 2t 4t 5t 8! 5t 3t 2t 9! 7! 2t 5t")
-  expect status_of(player.grid()) == level_at(103).tip
+  expect player.status() == level_at(103).tip
 }
 
 const color_words =

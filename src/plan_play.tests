@@ -1,11 +1,11 @@
 // Mixes planning with play, and checks the whole screen against the model after every key.
-import ./board { letters, status_of, table_row }
+import ./board { letters, table_row }
 import ./campaign { level_at }
 import ./game { Move }
 import ./model { Model }
 import ./plan_board { expect_plan }
 import ./play { Action, Edit, StartingLevel, Visit }
-import ./player { Player }
+import ./player { Player, after }
 
 table Stroke | keys: Str {
   admit      | "a"
@@ -145,8 +145,7 @@ test "whatever comes between, the plan and its undo agree with the model" (
 // of its moves made.
 fn planner(number: Int, made: Int, strokes: Strokes) -> Player {
   keys = level_at(number).solution.map(move => Text(move.name[..1]))
-  var player = Player.new(level: number)
-  _ = player.press(keys.join("") + "r" + keys[..made % keys.size].join("") + "t")
+  var player = after(number, keys.join("") + "r" + keys[..made % keys.size].join("") + "t")
   for (stroke, repeats) in strokes { _ = player.press(stroke.keys.repeat(1 + repeats % 3)) }
   player
 }
@@ -166,7 +165,7 @@ fn under_cursor(edit player: Player, rows: Int) -> List<Text> {
 
 test "what the screen promises comes true" (number: StartingLevel, made: u8, strokes: Strokes) {
   var by_enter = planner(number, made, strokes), by_hand = planner(number, made, strokes)
-  (start, verdict) = (copy by_hand.app.game, status_of(by_hand.grid()))
+  (start, verdict) = (copy by_hand.app.game, by_hand.status())
   gauges = start.shift.bridge.gauges
   _ = by_hand.press("t")
   _ = by_enter.press(Stroke.home.keys)

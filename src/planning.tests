@@ -1,19 +1,11 @@
 // Plans by the keys, and checks examples of what the screen then shows.
-import ./board { status_of, table_row }
+import ./board { table_row }
 import ./campaign { LevelNumber, level_at }
 import ./game { Move }
 import ./model { Model }
 import ./outlook
 import ./plan_board { cursor_of, expect_plan }
-import ./player { Player, end, home, left, right }
-
-fn after(level: Int, keys: Str) -> Player {
-  var player = Player.new(level: level)
-  _ = player.press(keys)
-  player
-}
-
-fn Player.status(edit self) -> Text { status_of(@grid()) }
+import ./player { Player, after, end, home, left, right }
 
 fn Player.header(edit self) -> Text { @grid().text(0) }
 

@@ -1,9 +1,9 @@
 // Plays by the keys, and checks the whole board against the model at every beat.
-import ./board { expect_board, expect_status, status_of }
+import ./board { expect_board, expect_status }
 import ./campaign { level_at }
 import ./game { Move }
 import ./model { Model }
-import ./player { Player }
+import ./player { Player, after }
 
 // These are the lessons, which have every bridge, and the first round of made-up levels.
 const last_level = 12
@@ -43,32 +43,26 @@ test "the board is right when trucks are admitted at a steady pace, whatever tha
 }
 
 // Level 6 has three gauges.
-fn status_after(keys: Str) -> Text {
-  var player = Player.new(level: 6)
-  _ = player.press(keys)
-  status_of(player.grid())
-}
-
 test "the warning is of the soonest overload, of whichever gauge" {
   // A, B and C would be passed in 1, 6 and 11 beats.
-  expect status_after("aa").starts_with("Gauge A will pass its limit in 1 beat ")
+  expect after(6, "aa").status().starts_with("Gauge A will pass its limit in 1 beat ")
 
   // B and C would be passed in 7 and 12 beats.
-  expect status_after("ahhha").starts_with("Gauge B will pass its limit in 7 beats ")
+  expect after(6, "ahhha").status().starts_with("Gauge B will pass its limit in 7 beats ")
 
   // A, B and C would be passed in 2, 7 and 1 beats.
-  expect status_after("ahdaahhhhhhhhda").starts_with("Gauge C will pass its limit in 1 beat ")
+  expect after(6, "ahdaahhhhhhhhda").status().starts_with("Gauge C will pass its limit in 1 beat ")
 }
 
 test "an overload names the gauge that was passed, with its own reading and limit" {
-  expect status_after("aaa").ends_with("Gauge A read 67, over its limit of 48.")
-  expect status_after("adaahhhhha").ends_with("Gauge B read 43, over its limit of 40.")
-  expect status_after("ahdaahhhhhhahdaa").ends_with("Gauge C read 51, over its limit of 48.")
+  expect after(6, "aaa").status().ends_with("Gauge A read 67, over its limit of 48.")
+  expect after(6, "adaahhhhha").status().ends_with("Gauge B read 43, over its limit of 40.")
+  expect after(6, "ahdaahhhhhhahdaa").status().ends_with("Gauge C read 51, over its limit of 48.")
 }
 
 test "an overload of two gauges at once names the first" {
   // C reads 50, and is over its limit too.
-  expect status_after("adaahahhhhhhaaa").ends_with("Gauge A read 91, over its limit of 48.")
+  expect after(6, "adaahahhhhhhaaa").status().ends_with("Gauge A read 91, over its limit of 48.")
 }
 
 test "the board is right when the gate closes on a line of trucks" {

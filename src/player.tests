@@ -2,6 +2,7 @@
 import extra/term_ui as ui
 import extra/tui { Frame, Style }
 import ./app { App }
+import ./board { status_of }
 import ./campaign { LevelNumber }
 import ./view
 
@@ -18,11 +19,22 @@ pub fn Player.new(size: (Int, Int) = (80, 24), level: LevelNumber = 1) -> Player
   Player { app: App.new(level), session: ui.Session.new(size) }
 }
 
+// Starts a level, with the help closed, and types these keys.
+pub fn after(level: LevelNumber, keys: Str) -> Player {
+  var player = Player.new(level: level)
+  _ = player.press(keys)
+  player
+}
+
+pub fn screen_after(keys: Str) -> Text { after(1, keys).screen() }
+
 fn Player.frame(edit self) -> Frame {
   @session.render((edit provider) => with ui.View = edit provider { view.show(edit @app) })
 }
 
 pub fn Player.screen(edit self) -> Text { @frame().text() }
+
+pub fn Player.status(edit self) -> Text { status_of(@grid()) }
 
 pub fn Player.press(edit self, keys: Str) -> Text {
   @session.send_keys(keys)

@@ -1,11 +1,5 @@
 // Checks when q asks before it quits, and that being asked changes nothing.
-import ./player { Player, end, home, left, quit_question, right }
-
-fn after(keys: Str) -> Player {
-  var player = Player.new()
-  _ = player.press(keys)
-  player
-}
+import ./player { Player, after, end, home, left, quit_question, right }
 
 fn Player.is_asking(edit self) -> Bool {
   @screen().contains(quit_question) and not @session.has_quit()
@@ -17,21 +11,21 @@ fn Player.go_back(edit self, with_escape: Bool) {
 
 test "q quits at once until a move is made or a plan is changed" {
   looking = "t" + right + end + home
-  var player = after(each("", "?", "s", "nnp", "ur\r", looking, "thixcu", "t\r"))
+  var player = after(1, each("", "?", "s", "nnp", "ur\r", looking, "thixcu", "t\r"))
   _ = player.wait(30, 1s)
   expect not player.press("q").contains(quit_question) and player.session.has_quit()
 }
 
 test "from then on it asks, on any level and even after an undo, and y quits" {
   work = each("a", "h", "d", "au", "ar", "tat", "tdut", "th\r")
-  var player = after(work + each("", "n", "np") + each("", "t", "?", "t?", "s") + "q")
+  var player = after(1, work + each("", "n", "np") + each("", "t", "?", "t?", "s") + "q")
   expect player.is_asking()
   _ = player.press("y")
   expect player.session.has_quit()
 }
 
 test "other keys don't answer, and n doesn't change the level too" {
-  var player = after("ahq")
+  var player = after(1, "ahq")
   _ = player.press("aqr\r \t" + left + right)
   expect player.is_asking()
   screen = player.press("n")
@@ -42,7 +36,7 @@ test "other keys don't answer, and n doesn't change the level too" {
 }
 
 test "the last trucks wait for the answer, and then roll on" {
-  var player = after("ahhhaahhhaa")
+  var player = after(1, "ahhhaahhhaa")
   before = player.screen()
   _ = player.press("q")
   _ = player.wait(50, 100ms)
@@ -54,7 +48,7 @@ test "the last trucks wait for the answer, and then roll on" {
 
 test "the safe sequence waits for the answer, and then goes on unless it was paused" {
   is_paused = each(false, true)
-  var player = after(if is_paused { "as " } else { "as" })
+  var player = after(1, if is_paused { "as " } else { "as" })
   before = player.wait(2, 600ms)
   _ = player.press("q")
   _ = player.wait(5, 1s)
@@ -63,7 +57,7 @@ test "the safe sequence waits for the answer, and then goes on unless it was pau
 }
 
 test "in a terminal that's too small, q quits at once" {
-  var player = after(each("a", "aq"))
+  var player = after(1, each("a", "aq"))
   player.session.resize(each((79, 24), (80, 23), (1, 1), (0, 0)))
   _ = player.screen()
   _ = player.press("q")
@@ -71,7 +65,7 @@ test "in a terminal that's too small, q quits at once" {
 }
 
 test "the question takes no answer unseen, and is still there when there's room again" {
-  var player = after("aq")
+  var player = after(1, "aq")
   player.session.resize((79, 24))
   _ = player.screen()
   _ = player.press(each("y", "n"))
@@ -90,7 +84,7 @@ test "going back is to just where the player was" (
   meanwhile: Choices,
   with_escape: Bool,
 ) {
-  var player = after("a" + keys_from(earlier, "aahhhdttursnpixc ?\r"))
+  var player = after(1, "a" + keys_from(earlier, "aahhhdttursnpixc ?\r"))
   (grid, app) = (player.grid(), copy player.app)
   _ = player.press("q" + keys_from(meanwhile, "ahdturspixcq ?\r"))
   _ = player.wait(3, 1s)

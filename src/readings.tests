@@ -11,11 +11,10 @@ import ./model { Model }
 import ./plan { Plan }
 import ./plan_board { expect_table }
 import ./plan_table
-import ./player { Grid, Player }
+import ./player { Grid, after }
 
 test "a reading of -100 in the preview is apart from its neighbors, and under its beat" {
-  var player = Player.new(level: 8)
-  _ = player.press("ahdaaahahhdhaa")
+  var player = after(8, "ahdaaahahhdhaa")
   (beats, readings) = (table_row(player.grid(), 0), table_row(player.grid(), 2))
   expect readings.map(word => word.text).join(" ")
     == "-56 -100 -66 22 110 126 61 -27 -69 -56 -22 13 29 21 6 0"
@@ -24,8 +23,7 @@ test "a reading of -100 in the preview is apart from its neighbors, and under it
 }
 
 test "a reading of -102 on a meter is apart from its limit" {
-  var player = Player.new(level: 17)
-  expect player.press("taaaaaa").contains(" -102 limit 44")
+  expect after(17, "taaaaaa").screen().contains(" -102 limit 44")
 }
 
 // These levels have every bridge.

@@ -1,9 +1,9 @@
 // Checks what the keys do while the last trucks are rolling across.
-import ./board { keys_of, status_of }
+import ./board { keys_of }
 import ./campaign { level_at }
 import ./game { Move }
 import ./play { StartingLevel }
-import ./player { Player }
+import ./player { Player, after }
 
 const rolling = "The last trucks are rolling across. Enter skips the wait."
 const beat = 160ms
@@ -11,14 +11,6 @@ const beat = 160ms
 // On level 2, this closes the gate with 10t across. 7t more gets across before a lone 6! overloads
 // the bridge.
 const doomed_keys = "ahhhhhahhahhhaahhhhhhhhda"
-
-fn after(level: Int, keys: Str) -> Player {
-  var player = Player.new(level: level)
-  _ = player.press(keys)
-  player
-}
-
-fn Player.status(edit self) -> Text { status_of(@grid()) }
 
 // Some beats of a level's safe sequence, and the moves that are made there instead.
 type Slips = List<(u8, Move)> where it.size <= 3

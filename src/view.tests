@@ -1,12 +1,7 @@
-import ./board { expect_board, label_of, status_of }
+import ./board { expect_board, label_of }
 import ./campaign { level_at }
 import ./model { Model }
-import ./player { Player, quit_question }
-
-fn screen_after(keys: Str) -> Text {
-  var player = Player.new()
-  player.press(keys)
-}
+import ./player { Player, after, quit_question, screen_after }
 
 test "an admitted truck leaves the queue, and moves a cell with each decision" {
   expect screen_after("").contains("3t 4t 2t 5t 3t")
@@ -152,11 +147,10 @@ test "s plays the safe sequence, and leaves the player's game and best score alo
 test "s plays the sequence of the level that the player is on, from its start to its target" {
   number = each(2..=12)
   level = level_at(number)
-  var player = Player.new(level: number - 1), model = Model.new(level)
-  _ = player.press("nds")
+  var player = after(number - 1, "nds"), model = Model.new(level)
   for move in level.solution {
     expect_board(player.grid(), model)
-    expect status_of(player.grid()) == "The known safe sequence: next it will {move}."
+    expect player.status() == "The known safe sequence: next it will {move}."
     _ = player.wait(1, demo_beat)
     model.advance(move)
   }
@@ -167,7 +161,7 @@ test "s plays the sequence of the level that the player is on, from its start to
     model.advance(:hold)
   }
 
-  expect status_of(player.grid()) == "The known safe sequence: it scored {level.target}."
+  expect player.status() == "The known safe sequence: it scored {level.target}."
   expect player.app.best_score() is none
 }
 
