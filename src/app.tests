@@ -1,3 +1,5 @@
+import ./player { keys_for }
+
 fn App.play_all(edit self, moves: [Move]) {
   for move in moves { @play(move) }
   while @game.phase() is :clearing { @play(:hold) }
@@ -50,8 +52,7 @@ test "there's no level before the first or after the last" {
 
 // Returns the plan as a letter for each beat, without the holds at its end.
 fn App.planned(self) -> Text {
-  letters = @plan.moves.map(move => if move is :hold { " " } else { Text(move.name[..1]) })
-  letters.join("").trim_end().replace(" ", ".")
+  keys_for(@plan.moves).replace("h", " ").trim_end().replace(" ", ".")
 }
 
 test "a plan starts with a hold for each beat until the gate closes" {

@@ -1,4 +1,4 @@
-import ./player { end, home, left, right, screen_after }
+import ./player { down, end, escape, home, left, right, screen_after }
 
 // Returns the help's words as the smallest screen shows them, without its border.
 fn shown_help(keys: Str = "?") -> Text {
@@ -18,14 +18,14 @@ fn statements() -> List<(Text, Bool)> {
     ("Wave trucks on before the gate closes.", shows("h".repeat(17) + "a", "5 left in line")),
     ("Each tonne scores a point once it's across,", shows("ahhha" + roll_off, "Score 7 of")),
     ("even if the gate has closed by then.", shows("h".repeat(16) + "a" + roll_off, "Score 3 of")),
-    ("a Right admit the truck at the gate", shows("a", "● 3t▙") and does_the_same("a", "\x1b[C")),
+    ("a Right admit the truck at the gate", shows("a", "● 3t▙") and does_the_same("a", right)),
     ("h Space hold it for a beat", shows("h", "3t▙ ●") and does_the_same("h", " ")),
     (
       "d Down send it on a detour, which costs 3 points",
-      shows("d", "Score -3 of") and does_the_same("d", "\x1b[B"),
+      shows("d", "Score -3 of") and does_the_same("d", down),
     ),
     ("t plan several moves before you make them", shows("taha", "Plan           3t   .  4t")),
-    ("u Left undo.", does_the_same("ahu", "a") and does_the_same("ah\x1b[D", "a")),
+    ("u Left undo.", does_the_same("ahu", "a") and does_the_same("ah" + left, "a")),
     (
       "Or r to retry, n and p to change the level",
       does_the_same("ahr", "") and shows("nnp", "Level 2:"),
@@ -73,7 +73,7 @@ fn planning_statements() -> List<(Text, Bool)> {
   [
     (
       "t opens the plan, and t or Esc closes it.",
-      shows("t", "Planning") and does_the_same("tt", "") and does_the_same("t\x1b", ""),
+      shows("t", "Planning") and does_the_same("tt", "") and does_the_same("t" + escape, ""),
     ),
     ("Only Enter makes real moves.", does_the_same("tahdixct", "") and does_the_same("ta\r", "a")),
     (

@@ -1,5 +1,5 @@
 // Checks which keys the game takes, wherever the player is.
-import ./player { Player, after }
+import ./player { Player, after, home }
 
 test "A admits a truck, and then Q and Y quit" {
   var player = Player.new()
@@ -18,7 +18,7 @@ table Place  | keys: Str    | columns: Int | rows: Int | shows: Str {
   plan_help  | "aht?"       | 80           | 24        | "opens the plan"
   watching   | "ahs"        | 80           | 24        | "The known safe sequence"
   planning   | "ahdaut"     | 80           | 24        | "Planning"
-  edited     | "ahtd\x1b[H" | 80           | 24        | "Planning"
+  edited     | "ahtd{home}" | 80           | 24        | "Planning"
   asking     | "ahq"        | 80           | 24        | "Quit?"
   too_small  | "ah"         | 40           | 10        | "Make the terminal"
 }
@@ -65,7 +65,7 @@ test "a game goes the same way in any mix of capitals" (place: Place, strokes: S
 // Many of these end in a capital that the game takes.
 const idle_sequences: List<Text> = [
   "\x1b[A", "\x1bOA",                          // Up
-  "\x1b[H", "\x1bOH",                          // Home
+  "\x1bOH",                                    // Home, on some terminals
   "\x1bOP", "\x1bOQ", "\x1bOR", "\x1bOS",      // F1 to F4
   "\x1b[[A", "\x1b[[B", "\x1b[[C", "\x1b[[D",  // the same, on Linux's console
   "\x1ba", "\x1bA", "\x1bQ",                   // Alt with a letter
@@ -86,7 +86,7 @@ test "other keys do nothing, wherever the player is" {
   var player = player_at(place), untouched = player_at(place)
 
   // Home is one of the plan's keys, but there the cursor is already on the next beat.
-  for keys in idle_keys + idle_sequences {
+  for keys in idle_keys + idle_sequences + [Text(home)] {
     _ = player.press(keys)
     expect_alike(edit player, edit untouched)
   }

@@ -6,11 +6,16 @@ import ./player { Grid }
 
 fn beat_of(word: Word) -> Int { word.text.to_int() else panic("a beat isn't a number") }
 
-// Returns the beat that the cursor is on, as the table counts it.
-pub fn cursor_of(grid: Grid) -> Int {
-  [inverted] = table_row(grid, 0).filter(word => word.style.reverse) else panic("no one cursor")
-  beat_of(inverted)
+// Returns what a row of the table has in the cursor's column. Row 0 has the beats.
+pub fn under_cursor(grid: Grid, row: Int) -> Word {
+  ruler = table_row(grid, 0)
+  at = ruler.find_where(word => word.style.reverse) else panic("there's no cursor")
+  expect ruler.count(word => word.style.reverse) == 1
+  table_row(grid, row)[at]
 }
+
+// Returns the beat that the cursor is on, as the table counts it.
+pub fn cursor_of(grid: Grid) -> Int { beat_of(under_cursor(grid, 0)) }
 
 // `moves` runs from the next beat until the gate closes, and `cursor` counts from 1.
 pub fn expect_plan(grid: Grid, model: Model, moves: [Move], cursor: Int) {

@@ -1,11 +1,11 @@
 // Mixes planning with play, and checks the whole screen against the model after every key.
-import ./board { letters, table_row }
+import ./board { letters }
 import ./campaign { level_at }
 import ./game { Move }
 import ./model { Model }
-import ./plan_board { expect_plan }
+import ./plan_board { expect_plan, under_cursor }
 import ./play { Action, Edit, StartingLevel, Visit }
-import ./player { Player, after }
+import ./player { Player, after, end, home, left, right, solution_keys }
 
 table Stroke | keys: Str {
   admit      | "a"
@@ -14,10 +14,10 @@ table Stroke | keys: Str {
   insert     | "i"
   remove     | "x"
   clear      | "c"
-  left       | "\x1b[D"
-  right      | "\x1b[C"
-  home       | "\x1b[H"
-  end        | "\x1b[F"
+  left       | left
+  right      | right
+  home       | home
+  end        | end
   undo       | "u"
   ignored    | "rsnp"
 }
@@ -144,8 +144,8 @@ test "whatever comes between, the plan and its undo agree with the model" (
 // The tests below need no model. They start with a level's safe sequence in the plan, and this many
 // of its moves made.
 fn planner(number: Int, made: Int, strokes: Strokes) -> Player {
-  keys = level_at(number).solution.map(move => Text(move.name[..1]))
-  var player = after(number, keys.join("") + "r" + keys[..made % keys.size].join("") + "t")
+  keys = solution_keys(number)
+  var player = after(number, copy keys + "r" + keys[..made % keys.size] + "t")
   for (stroke, repeats) in strokes { _ = player.press(stroke.keys.repeat(1 + repeats % 3)) }
   player
 }
@@ -156,21 +156,15 @@ test "planning changes nothing in the game" (number: StartingLevel, made: u8, st
   for keys in ["t", "u", "u"] { expect player.press(keys) == other.press(keys) }
 }
 
-// Returns the rows of the table under its ruler, in the cursor's column.
-fn under_cursor(edit player: Player, rows: Int) -> List<Text> {
-  grid = player.grid()
-  at = table_row(grid, 0).find_where(word => word.style.reverse) else panic("there's no cursor")
-  List.filled_by(rows, row => table_row(grid, 1 + row)[at].text)
-}
-
 test "what the screen promises comes true" (number: StartingLevel, made: u8, strokes: Strokes) {
   var by_enter = planner(number, made, strokes), by_hand = planner(number, made, strokes)
   (start, verdict) = (copy by_hand.app.game, by_hand.status())
   gauges = start.shift.bridge.gauges
   _ = by_hand.press("t")
-  _ = by_enter.press(Stroke.home.keys)
+  _ = by_enter.press(home)
   while not by_hand.app.game.is_over() {
-    column = under_cursor(edit by_enter, 1 + gauges.size)
+    grid = by_enter.grid()
+    column = List.filled_by(1 + gauges.size, row => under_cursor(grid, 1 + row).text)
     key = if column[0].starts_with("d") {
       "d"
     } else if column[0].bytes[0].is_digit() {
@@ -186,7 +180,7 @@ test "what the screen promises comes true" (number: StartingLevel, made: u8, str
       expect screen.contains(" {reading} limit {gauge.limit}")
     }
 
-    _ = by_enter.press(Stroke.right.keys)
+    _ = by_enter.press(right)
   }
 
   ended = by_hand.app.game

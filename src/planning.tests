@@ -1,11 +1,10 @@
 // Plans by the keys, and checks examples of what the screen then shows.
-import ./board { table_row }
 import ./campaign { LevelNumber, level_at }
 import ./game { Move }
 import ./model { Model }
 import ./outlook
-import ./plan_board { cursor_of, expect_plan }
-import ./player { Player, after, end, home, left, right }
+import ./plan_board { cursor_of, expect_plan, under_cursor }
+import ./player { Player, after, down, end, escape, home, key_for, left, right, solution_keys }
 
 fn Player.header(edit self) -> Text { @grid().text(0) }
 
@@ -17,9 +16,7 @@ fn Player.row(self, row: Int) -> List<Text> {
   reader.app = @app
   _ = reader.press(home)
   for _ in 0..outlook.length(@app.game) {
-    grid = reader.grid()
-    at = table_row(grid, 0).find_where(word => word.style.reverse) else panic("there's no cursor")
-    texts.push(table_row(grid, row)[at].text)
+    texts.push(under_cursor(reader.grid(), row).text)
     _ = reader.press(right)
   }
 
@@ -30,29 +27,20 @@ fn Player.moves(self, count: Size) -> Text { @row(1)[..count].join(" ") }
 
 fn Player.readings(self, first: Size, last: Size) -> Text { @row(2)[first - 1..last].join(" ") }
 
-fn Player.escape(edit self) -> Text {
-  @session.send_event(:key(:escape, :plain))
-  @screen()
-}
-
-fn solution_keys(level: Int) -> Text {
-  level_at(level).solution.map(move => Text(move.name[..1])).join("")
-}
-
 test "t opens the plan, and t or Esc closes it" {
   var player = after(2, "ah")
   before = player.screen()
   opened = player.press("t")
   expect opened.contains("Planning") and not opened.contains("If admit")
   expect player.press("t") == before
-  expect player.press("t") == opened and player.escape() == before
+  expect player.press("t") == opened and player.press(escape) == before
 }
 
 test "the help goes back to the plan" {
   var player = after(2, "aht" + right)
   before = player.screen()
   expect player.press("?").contains("Press Enter to play")
-  expect player.escape() == before
+  expect player.press(escape) == before
   expect player.press("?\r") == before
 }
 
@@ -65,7 +53,7 @@ test "after a retry, the plan has the whole attempt, at each beat of making it a
   for beat, move in level.solution {
     _ = player.press("t")
     expect_plan(player.grid(), model, moves[beat..], 1)
-    _ = player.press("t" + move.name[..1])
+    _ = player.press("t" + key_for(move))
     model.advance(move)
   }
 }
@@ -131,11 +119,11 @@ test "sliding a truck by two beats turns an overload into a safe plan" {
   expect player.status() == "The plan is safe, and scores 10 of 31."
   _ = player.press("xx")
   expect player.readings(1, 8) == "8 16 24 44 48 52 56 28"
-  expect player.escape() == after(2, "").screen() and player.header().ends_with("closes in 25")
+  expect player.press(escape) == after(2, "").screen() and player.header().ends_with("closes in 25")
 }
 
 test "Space and Down write what h and d do" {
-  expect after(2, "tdd" + home + " \x1b[B").screen() == after(2, "thd").screen()
+  expect after(2, "tdd" + home + " " + down).screen() == after(2, "thd").screen()
 }
 
 test "a real move takes the place of the planned one, and undo doesn't bring that back" {

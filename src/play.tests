@@ -3,7 +3,7 @@ import ./board { expect_board, expect_status }
 import ./campaign { level_at }
 import ./game { Move }
 import ./model { Model }
-import ./player { Player, after }
+import ./player { Player, after, key_for }
 
 // These are the lessons, which have every bridge, and the first round of made-up levels.
 const last_level = 12
@@ -21,7 +21,7 @@ fn play_through(number: Int, moves: [Move], rows: Int = 24) -> Model {
   var beat = 0
   while model.allows(:hold) {
     move = if model.is_open() { moves.get(beat) else :hold } else { :hold }
-    player.session.send_keys(move.name[..1])
+    player.session.send_keys(key_for(move))
     model.advance(move)
     expect_screen(edit player, model)
     beat += 1
@@ -101,7 +101,7 @@ pub data Visit {
 }
 
 fn Visit.play(edit self, edit player: Player, move: Move) {
-  player.session.send_keys(move.name[..1])
+  player.session.send_keys(key_for(move))
   @make(move)
 }
 

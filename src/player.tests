@@ -3,13 +3,26 @@ import extra/term_ui as ui
 import extra/tui { Frame, Style }
 import ./app { App }
 import ./board { status_of }
-import ./campaign { LevelNumber }
+import ./campaign { LevelNumber, level_at }
+import ./game { Move }
 import ./view
 
 pub const left = "\x1b[D"
 pub const right = "\x1b[C"
+pub const down = "\x1b[B"
 pub const home = "\x1b[H"
 pub const end = "\x1b[F"
+pub const escape = "\x1b"
+
+pub table key_for(move: Move) -> Str {
+  :admit  => "a"
+  :hold   => "h"
+  :detour => "d"
+}
+
+pub fn keys_for(moves: [Move]) -> Text { moves.map(move => Text(key_for(move))).join("") }
+
+pub fn solution_keys(level: LevelNumber) -> Text { keys_for(level_at(level).solution) }
 
 pub const quit_question = "Quit? Scores and plans aren't saved. y quits, n goes back."
 

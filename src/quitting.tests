@@ -1,12 +1,8 @@
 // Checks when q asks before it quits, and that being asked changes nothing.
-import ./player { Player, after, end, home, left, quit_question, right }
+import ./player { Player, after, end, escape, home, left, quit_question, right }
 
 fn Player.is_asking(edit self) -> Bool {
   @screen().contains(quit_question) and not @session.has_quit()
-}
-
-fn Player.go_back(edit self, with_escape: Bool) {
-  if with_escape { @session.send_event(:key(:escape, :plain)) } else { @session.send_keys("n") }
 }
 
 test "q quits at once until a move is made or a plan is changed" {
@@ -40,7 +36,7 @@ test "the last trucks wait for the answer, and then roll on" {
   before = player.screen()
   _ = player.press("q")
   _ = player.wait(50, 100ms)
-  player.go_back(with_escape: true)
+  _ = player.press(escape)
   expect player.screen() == before and before.count("▙") == 5 and before.contains("rolling")
   expect player.wait(1, 160ms) != before and player.press("\r").contains("Best 17 ")
   expect player.press("nq").contains(quit_question)
@@ -52,7 +48,7 @@ test "the safe sequence waits for the answer, and then goes on unless it was pau
   before = player.wait(2, 600ms)
   _ = player.press("q")
   _ = player.wait(5, 1s)
-  player.go_back(with_escape: each(false, true))
+  _ = player.press(each("n", escape))
   expect player.screen() == before and (player.wait(1, 600ms) == before) == is_paused
 }
 
@@ -89,6 +85,6 @@ test "going back is to just where the player was" (
   _ = player.press("q" + keys_from(meanwhile, "ahdturspixcq ?\r"))
   _ = player.wait(3, 1s)
   expect player.is_asking()
-  player.go_back(with_escape)
+  _ = player.press(if with_escape { escape } else { "n" })
   expect player.grid() == grid and player.app == app
 }

@@ -3,7 +3,7 @@ import ./board { keys_of }
 import ./campaign { level_at }
 import ./game { Move }
 import ./play { StartingLevel }
-import ./player { Player, after }
+import ./player { Player, after, key_for, keys_for }
 
 const rolling = "The last trucks are rolling across. Enter skips the wait."
 const beat = 160ms
@@ -21,7 +21,7 @@ fn after_deciding(number: Int, slips: Slips, beats: Size) -> Player {
   var moves = copy level.solution, player = Player.new(level: number)
   moves.grow_to(level.shift.beats, :hold)
   for (at, move) in slips { moves[at % moves.size] = move }
-  while player.app.game.phase() is :open { _ = player.press(moves[player.app.game.beat].name[..1]) }
+  while player.app.game.phase() is :open { _ = player.press(key_for(moves[player.app.game.beat])) }
   _ = player.wait(beats, beat)
   player
 }
@@ -98,8 +98,8 @@ test "rolling trucks warn of just the overload that comes" (number: StartingLeve
 test "the warnings are true wherever the gate closes on a safe sequence" {
   number = each(1..=8)
   level = level_at(number)
-  made = level.solution[..each(1..=level.solution.size)].map(move => Text(move.name[..1]))
-  var player = after(number, "h".repeat(level.shift.beats - made.size) + made.join(""))
+  made = keys_for(level.solution[..each(1..=level.solution.size)])
+  var player = after(number, "h".repeat(level.shift.beats - made.size) + made)
   expect_true_warnings(edit player)
 }
 

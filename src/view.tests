@@ -1,7 +1,7 @@
 import ./board { expect_board, label_of }
 import ./campaign { level_at }
 import ./model { Model }
-import ./player { Player, after, quit_question, screen_after }
+import ./player { Player, after, down, escape, keys_for, left, quit_question, right, screen_after }
 
 test "an admitted truck leaves the queue, and moves a cell with each decision" {
   expect screen_after("").contains("3t 4t 2t 5t 3t")
@@ -15,8 +15,8 @@ test "an admitted truck leaves the queue, and moves a cell with each decision" {
 }
 
 test "the arrows and Space do the same as the letters" {
-  expect screen_after("\x1b[C \x1b[B") == screen_after("ahd")
-  expect screen_after("ah\x1b[D") == screen_after("a")
+  expect screen_after(right + " " + down) == screen_after("ahd")
+  expect screen_after("ah" + left) == screen_after("a")
 }
 
 test "the last line has the keys that are of use now" {
@@ -119,7 +119,7 @@ test "typing each level's solution wins it, and the smallest screen has room for
     expect screen.contains(player.app.level.tip) and screen.contains("q quit")
     expect screen.contains(model.line.map(weight => label_of(model, weight)).join(" "))
     expect not screen.contains("…")
-    _ = player.press(player.app.level.solution.map(move => Text(move.name[..1])).join(""))
+    _ = player.press(keys_for(player.app.level.solution))
     expect player.wait(16, rolling_beat).contains("★★★ Shift over")
     _ = player.press("n")
   }
@@ -169,8 +169,7 @@ test "Esc leaves the safe sequence or the help" {
   var player = Player.new()
   before = player.press("a")
   expect player.press(each("s", "?")) != before
-  player.session.send_event(:key(:escape, :plain))
-  expect player.screen() == before
+  expect player.press(escape) == before
 }
 
 test "Space pauses the safe sequence" {
