@@ -1,7 +1,7 @@
-// The gauge is in the first of two spans, and a truck takes four beats to cross.
+import ./short_bridge { short_bridge }
+
 fn new_game(queue: [Weight], beats: Size = 10) -> Game {
-  gauge = Gauge { name: "A", cell: 1, line: [4, 8, -4, -2], limit: 40 }
-  Game.new(Shift { bridge: Bridge { spans: [2, 2], length: 4, gauges: [gauge] }, queue, beats })
+  Game.new(Shift { bridge: short_bridge(), queue, beats })
 }
 
 fn after(queue: [Weight], moves: [Move], beats: Size = 10) -> Game {

@@ -1,9 +1,7 @@
-import ./bridge { Gauge }
+import ./short_bridge { short_bridge }
 
 fn level_around(sequence: Str) -> Level? {
-  gauge = Gauge { name: "A", cell: 1, line: [4, 8, -4, -2], limit: 40 }
-  two_spans = Bridge { spans: [2, 2], length: 4, gauges: [gauge] }
-  Level.around("Test", "", two_spans, parse_steps(sequence) else panic("it didn't parse"), 2)
+  Level.around("Test", "", short_bridge(), parse_steps(sequence) else panic("it didn't parse"), 2)
 }
 
 test "the sequence gives the queue, the time and the target" {

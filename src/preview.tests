@@ -1,12 +1,9 @@
-import ./bridge { Bridge, Weight }
+import ./bridge { Weight }
 import ./game { Shift }
-
-const gauge_a = Gauge { name: "A", cell: 1, line: [4, 8, -4, -2], limit: 40 }
-const gauge_b = Gauge { name: "B", cell: 2, line: [-2, -4, 8, 4], limit: 40 }
+import ./short_bridge { gauge_a, gauge_b, short_bridge }
 
 fn after(queue: [Weight], moves: [Move], gauges: [Gauge] = [gauge_a]) -> Game {
-  two_spans = Bridge { spans: [2, 2], length: 4, gauges }
-  var game = Game.new(Shift { bridge: two_spans, queue, beats: 10 })
+  var game = Game.new(Shift { bridge: short_bridge(gauges), queue, beats: 10 })
   for move in moves { _ = game.play(move) }
   game
 }
