@@ -1,34 +1,6 @@
 // Checks which keys the game takes, wherever the player is.
+import ./places { Place, player_at }
 import ./player { Player, after, home }
-
-test "A admits a truck, and then Q and Y quit" {
-  var player = Player.new()
-  expect player.press("A").contains("● 3t▙")
-  _ = player.press("QY")
-  expect player.session.has_quit()
-}
-
-// Each place is reached by typing its keys on level 2, and then giving the terminal its size.
-table Place  | keys: Str    | columns: Int | rows: Int | shows: Str {
-  playing    | "ah"         | 80           | 24        | "Gate closes in 23"
-  rolling    | "adddddd"    | 80           | 24        | "rolling across"
-  finished   | "ddddddd"    | 80           | 24        | "Shift over"
-  overloaded | "aaah"       | 80           | 24        | "Overload!"
-  help       | "ah?"        | 80           | 24        | "Press Enter to play"
-  plan_help  | "aht?"       | 80           | 24        | "opens the plan"
-  watching   | "ahs"        | 80           | 24        | "The known safe sequence"
-  planning   | "ahdaut"     | 80           | 24        | "Planning"
-  edited     | "ahtd{home}" | 80           | 24        | "Planning"
-  asking     | "ahq"        | 80           | 24        | "Quit?"
-  too_small  | "ah"         | 40           | 10        | "Make the terminal"
-}
-
-fn player_at(place: Place) -> Player {
-  var player = after(2, place.keys)
-  player.session.resize((place.columns, place.rows))
-  expect player.screen().contains(place.shows)
-  player
-}
 
 // The session is compared too, since the help or a small terminal could hide a move.
 fn expect_alike(edit player: Player, edit other: Player) {
@@ -101,17 +73,12 @@ test "level 1 can be won in a mix of capitals, and R, N and P work after it" {
   expect player.press("P").contains("Level 1: ")
 }
 
-test "D detours, U undoes that, and S goes to the safe sequence and back" {
+test "A admits, D detours, U undoes that, and S goes to the safe sequence and back" {
+  expect after(1, "A").screen().contains("● 3t▙")
   var player = Player.new(level: 4)
   expect player.press("AD").contains("Score -3 of 21   Gate closes in 17")
   undone = player.press("U")
   expect undone.contains("Score 0 of 21   Gate closes in 18")
   expect player.press("S").contains("The known safe sequence")
   expect player.press("S") == undone
-}
-
-test "Q and Y quit from every place" {
-  var player = player_at(each(Place.all))
-  _ = player.press("QY")
-  expect player.session.has_quit()
 }

@@ -1,4 +1,5 @@
 // Checks when q asks before it quits, and that being asked changes nothing.
+import ./places { Place, player_at }
 import ./player { Player, after, end, escape, home, left, quit_question, right }
 
 fn Player.is_asking(edit self) -> Bool {
@@ -7,8 +8,8 @@ fn Player.is_asking(edit self) -> Bool {
 
 test "q quits at once until a move is made or a plan is changed" {
   looking = "t" + right + end + home
-  var player = after(1, each("", "?", "s", "nnp", "ur\r", looking, "thixcu", "t\r"))
-  _ = player.wait(30, 1s)
+  var player = after(1, each("", "?", "s", "t", "t?", "nnp", "ur\r", looking, "thixcu", "t\r"))
+  _ = player.wait(each(0, 30), 1s)
   expect not player.press("q").contains(quit_question) and player.session.has_quit()
 }
 
@@ -17,6 +18,12 @@ test "from then on it asks, on any level and even after an undo, and y quits" {
   var player = after(1, work + each("", "n", "np") + each("", "t", "?", "t?", "s") + "q")
   expect player.is_asking()
   _ = player.press("y")
+  expect player.session.has_quit()
+}
+
+test "q and y quit from every place, and so do their capitals" {
+  var player = player_at(each(Place.all))
+  _ = player.press(each("qy", "QY"))
   expect player.session.has_quit()
 }
 
@@ -53,10 +60,10 @@ test "the safe sequence waits for the answer, and then goes on unless it was pau
 }
 
 test "in a terminal that's too small, q quits at once" {
-  var player = after(1, each("a", "aq"))
+  var player = after(1, each("", "a", "aq"))
   player.session.resize(each((79, 24), (80, 23), (1, 1), (0, 0)))
   _ = player.screen()
-  _ = player.press("q")
+  _ = player.press(each("q", "aq"))
   expect player.session.has_quit()
 }
 

@@ -48,8 +48,6 @@ test "an overload names the gauge, and later moves do nothing" {
 test "a small terminal says what it needs, and takes no moves unseen" {
   var player = Player.new(each((79, 24), (80, 23)))
   expect player.press("a").contains("at least 80 by 24") and player.app.game.beat == 0
-  _ = player.press("q")
-  expect player.session.has_quit()
 }
 
 test "trucks stop rolling while the terminal is too small, and go on when it has room" {
@@ -193,10 +191,4 @@ test "trucks stop rolling behind the help" {
   _ = player.press("?")
   _ = player.wait(3, rolling_beat)
   expect player.press("?") == before
-}
-
-test "q quits from every screen" {
-  var player = Player.new()
-  _ = player.press(each("q", "?q", "sq", "tq", "t?q", "aaahqy"))
-  expect player.session.has_quit()
 }
