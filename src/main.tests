@@ -3,7 +3,7 @@ import sockets { FakeSignals }
 import system { FakeEnv, FakeLog, FakeStdin, FakeStdout }
 import unix { FakeTerminal }
 import extra/tui
-import ./player { Player }
+import ./player { Player, quit_question }
 
 with Env = FakeEnv.new(),
   Log = FakeLog.new(),
@@ -29,6 +29,15 @@ test "Q quits with status 0 from a game, the help, the safe sequence and a small
   Stdin.after(1s, keys)
   Stdin.after(2s, "\x03")  // If Q is ignored, this ends the test.
   expect main() == 0 and Terminal.mode is :normal
+}
+
+test "q exits at once if no key changed the plan, and asks if an edit was taken back" {
+  run_as_written()
+  (keys, asks) = each(("thixcu", false), ("tdut", true))
+  Stdin.after(1s, "\r{keys}q")
+  Stdin.after(2s, "\x03")
+  expect main() == (if asks { 130 } else { 0 })
+  expect last_frame().text().contains(quit_question) == asks
 }
 
 test "Ctrl-C quits at once, and isn't a success" {

@@ -4,7 +4,9 @@ import ./game { Move }
 import ./model { Model }
 import ./outlook
 import ./plan_board { cursor_of, expect_plan, under_cursor }
-import ./player { Player, after, down, end, escape, home, key_for, left, right, solution_keys }
+import ./player {
+  Player, after, down, end, escape, home, key_for, left, quit_question, right, solution_keys,
+}
 
 fn Player.header(edit self) -> Text { @grid().text(0) }
 
@@ -42,6 +44,26 @@ test "the help goes back to the plan" {
   expect player.press("?").contains("Press Enter to play")
   expect player.press(escape) == before
   expect player.press("?\r") == before
+}
+
+test "the quit question goes back to the help, and that to the plan with its cursor and edits" {
+  var player = after(2, "tahh?q")
+  expect player.screen().contains(quit_question)
+  expect player.press("n").contains("t opens the plan")
+  expect player.press(escape).contains(" 24 limit 40") and player.cursor() == 4
+  expect player.status() == "The plan is safe, and scores 4 of 31."
+  _ = player.press("u")
+  expect player.status() == "The plan is safe, and scores 0 of 31." and player.cursor() == 1
+}
+
+test "the header has the safe sequence's figures while it's watched, but never the plan's" {
+  var player = after(1, "ahhhaahhhaa\rrd" + "s ")
+  expect player.header().ends_with("Best 17   Score 0 of 17   Gate closes in 17")
+  _ = player.press("s")
+  expect player.header().ends_with("Best 17   Score -3 of 17   Gate closes in 16")
+  expect player.press("ta").contains("  8 limit 40")
+  expect player.header().ends_with("Planning   Best 17   Score -3 of 17   Gate closes in 16")
+  expect player.status() == "The plan overloads gauge A in 5 beats, at 42, and scores -3 of 17."
 }
 
 test "after a retry, the plan has the whole attempt, at each beat of making it again" {
@@ -219,6 +241,18 @@ test "each level keeps its own plan" {
   expect player.header().ends_with("Planning   Score 0 of 17   Gate closes in 17")
   screen = player.press("tnt")
   expect player.status() == "The plan is safe, and scores 31 of 31."
+  expect player.press("u") == screen
+}
+
+test "a level's plan is the one from the latest visit, however many levels came between" {
+  var player = after(1, "tatn" + "tdtn" + "thatpp" + "t" + right + "atnn" + "t")
+  expect player.header().starts_with("Level 3") and player.moves(3) == ". 6! ."
+  expect player.status() == "The plan overloads gauge A in 12 beats, at 48, and scores 0 of 23."
+  _ = player.press("tpt")
+  expect player.moves(2) == "d4t ." and player.status() == "The plan is safe, and scores -3 of 31."
+  screen = player.press("tpt")
+  expect player.moves(3) == "3t 4t ."
+  expect player.status() == "The plan overloads gauge A in 4 beats, at 48, and scores 0 of 17."
   expect player.press("u") == screen
 }
 

@@ -22,6 +22,19 @@ test "a reading of -100 in the preview is apart from its neighbors, and under it
   expect readings.map(word => word.column) == beats.map(word => word.column)
 }
 
+test "a reading of -100 widens one column of the preview, and every column of the plan" {
+  var player = after(8, "ahdaaahahhdhaa")
+  last = table_row(player.grid(), 0)[15]
+  expect last.text == "16" and last.column == 77
+
+  _ = player.press("ta")
+  (beats, readings) = (table_row(player.grid(), 0), table_row(player.grid(), 3))
+  expect beats.map(word => word.text) == List.filled_by(13, at => "{at + 1}")
+  expect beats.map(word => word.column) == List.filled_by(13, at => 18 + 5 * at)
+  expect readings.map(word => word.text).join(" ")
+    == "-56 -100 -66 22 110 126 61 -27 -69 -56 -22 13 29"
+}
+
 test "a reading of -102 on a meter is apart from its limit" {
   expect after(17, "taaaaaa").screen().contains(" -102 limit 44")
 }

@@ -1,4 +1,4 @@
-import ./board { expect_board, label_of }
+import ./board { expect_board, keys_of, label_of }
 import ./campaign { level_at }
 import ./model { Model }
 import ./player { Player, after, down, escape, keys_for, left, quit_question, right, screen_after }
@@ -24,8 +24,13 @@ test "the last line has the keys that are of use now" {
     .contains(" a admit h hold d detour t plan u undo r retry s solve n/p level ? help q quit")
   expect screen_after("t")
     .contains(" ←→ move a/h/d write i ins x del c clear u undo Enter play t close ? help q quit")
-  expect screen_after("aaah").contains("n next level  u undo")
   expect screen_after("s").contains("Space pause or resume")
+
+  var player = after(1, "aaah")
+  expect keys_of(player.grid())
+    == "n next level  u undo  r retry  s solve  p previous  ? help  q quit"
+  _ = player.press("s")
+  expect keys_of(player.grid()) == "Space pause or resume  s back to your game  q quit"
 }
 
 test "time stands still while there's a decision to make" {
@@ -67,6 +72,12 @@ test "a wider terminal has the same board in its middle" {
   _ = narrow.press("aha")
   _ = wide.press("aha")
   expect wide.grid().rows.map(row => copy row[margin..margin + 80]) == narrow.grid().rows
+}
+
+test "a taller terminal gets gaps and taller curves as soon as they fit" {
+  (rows, last_row) = each((29, 24), (30, 30), (32, 30), (33, 33), (38, 33), (39, 39), (50, 39))
+  var player = Player.new((80, rows), 8)
+  expect player.grid().find_row("q quit") == last_row - 1
 }
 
 test "a gauge shows its reading, and the product that each truck adds" {
