@@ -23,6 +23,9 @@ pub fn Model.new(level: Level) -> Model {
   }
 }
 
+// Returns how many beats have gone by.
+pub fn Model.beat(self) -> Int { @level.shift.beats - @beats_left }
+
 pub fn Model.gauges(self) -> [Gauge] { @level.shift.bridge.gauges }
 
 pub fn Model.reading(self, gauge: Gauge) -> Int {

@@ -1,6 +1,7 @@
 import ./campaign { level_at }
 import ./game { Move }
 import ./model { Model }
+import ./player { StartingLevel }
 
 // Returns a level's game at its start, and a plan that begins with these moves.
 fn planned(number: Int, moves: [Move]) -> (Game, Plan) {
@@ -33,7 +34,6 @@ test "a truck that's admitted on the gate's last beat scores, though the table e
   expect picture(game, plan, 30).score() == 0 and ending(game, plan).score() == 3
 }
 
-type StartingLevel = Int where 1 <= it <= 12
 type Slips = List<(u8, Move)> where it.size <= 6
 
 // A few slips in a safe sequence give plans that get far before they go wrong.

@@ -1,122 +1,20 @@
-// Mixes planning with play, and checks the whole screen against the model after every key.
+// Makes random plans. It checks the screen against the model, and against what then happens.
 import ./board { letters }
-import ./campaign { level_at }
-import ./game { Move }
-import ./model { Model }
-import ./plan_board { expect_plan, under_cursor }
-import ./play { Action, Edit, StartingLevel, Visit }
-import ./player { Player, after, end, home, left, right, solution_keys }
+import ./lockstep { Action, Lockstep, Repeats, stroke_keys }
+import ./plan_board { under_cursor }
+import ./player { Player, StartingLevel, after, home, right, solution_keys }
+import ./session_model { Stroke }
 
-table Stroke | keys: Str {
-  admit      | "a"
-  hold       | "h"
-  detour     | "d"
-  insert     | "i"
-  remove     | "x"
-  clear      | "c"
-  left       | left
-  right      | right
-  home       | home
-  end        | end
-  undo       | "u"
-  ignored    | "rsnp"
-}
-
-// A plain model of the open plan. `moves` runs from the next beat, on which `cursor` is 1.
-data Draft { moves: List<Move>, trucks: Int, last_beat: Int, cursor: Int = 1 }
-
-fn Draft.of(visit: Visit) -> Draft {
-  model = visit.model
-  Draft {
-    moves: List.filled_by(
-      model.beats_left,
-      at => visit.plans.get((visit.number, model.beats_left - at)) else :hold,
-    ),
-    trucks: model.line.size,
-    last_beat: model.beats_left + model.deck.size - 1,
-  }
-}
-
-// Returns the last beat whose move takes a truck, or 0.
-fn Draft.last_truck(self) -> Int {
-  beats = List.filled_by(@moves.size, at => at + 1).filter(beat => @moves[beat - 1] is not :hold)
-  beats.first_items(@trucks).last() else 0
-}
-
-fn Draft.write(edit self, move: Move) {
-  @moves[@cursor - 1] = move
-  @cursor += 1
-}
-
-fn Draft.press(edit self, stroke: Stroke) {
-  (at, size) = (@cursor - 1, @moves.size)
-  if at >= size and stroke is not :left | :right | :home | :end { return }
-  match stroke {
-    :admit => @write(:admit)
-    :hold => @write(:hold)
-    :detour => @write(:detour)
-    :insert => if @last_truck() != size {
-      @moves = copy @moves[..at] + [Move.hold] + @moves[at..size - 1]
-    }
-    :remove => @moves = copy @moves[..at] + @moves[at + 1..] + [Move.hold]
-    :clear => @moves = copy @moves[..at] + List.filled(size - at, Move.hold)
-    :left => if @cursor > 1 { @cursor -= 1 }
-    :right => if @cursor < @last_beat { @cursor += 1 }
-    :home => @cursor = 1
-    :end => @cursor = @last_truck() + 1
-    :undo | :ignored => {}
-  }
-}
-
-// Keeps the visit's plan and its edits up to date with the draft.
-fn press(edit visit: Visit, edit draft: Draft, stroke: Stroke) {
-  beats_left = visit.model.beats_left
-  if stroke is :undo and visit.edits.pop() is some(last) {
-    visit.plans = last.plans
-    draft = Draft { ..Draft.of(visit), cursor: beats_left - last.beats_left + 1 }
-  }
-
-  before = copy draft
-  draft.press(stroke)
-  if draft.moves == before.moves { return }
-  visit.edits.push(Edit { plans: visit.plans, beats_left: beats_left - before.cursor + 1 })
-  for at, move in draft.moves { visit.plans[(visit.number, beats_left - at)] = move }
-}
-
-// A key is repeated, so that random plans reach the gate's last beat and the end of the line.
-type Repeats = Int where 1 <= it <= 20
 type Strokes = List<(Stroke, Repeats)> where it.size <= 8
 data Turn { action: Action, strokes: Strokes, enters: Bool }
 type Turns = List<Turn> where it.size <= 5
 
-fn plan(edit visit: Visit, edit player: Player, strokes: [(Stroke, Repeats)], enters: Bool) {
-  var draft = Draft.of(visit)
-  _ = player.press("t")
-  expect_plan(player.grid(), visit.model, draft.moves, draft.cursor)
-  for (stroke, repeats) in strokes {
-    for _ in 0..repeats { press(edit visit, edit draft, stroke) }
-    _ = player.press(stroke.keys.repeat(repeats))
-    expect_plan(player.grid(), visit.model, draft.moves, draft.cursor)
-  }
-
-  _ = player.press(if enters { "\r" } else { "t" })
-  for move in draft.moves.first_items(if enters { draft.cursor - 1 } else { 0 }) {
-    if visit.model.is_open() { visit.make(move) }
-  }
-}
-
 test "any mix of planning and play agrees with the model" (start: StartingLevel, turns: Turns) {
-  var player = Player.new(level: start)
-  var visit = Visit { number: start, model: Model.new(level_at(start)) }
+  var both = Lockstep.new(start)
   for turn in turns {
-    visit.act(edit player, turn.action)
-    if visit.model.is_open() {
-      plan(edit visit, edit player, turn.strokes, turn.enters)
-    } else {
-      _ = player.press("t")
-    }
-
-    visit.expect_shown(edit player)
+    both.act(turn.action)
+    both.plan(turn.strokes, turn.enters)
+    both.expect_shown()
   }
 }
 
@@ -127,18 +25,17 @@ test "whatever comes between, the plan and its undo agree with the model" (
   strokes: Strokes,
   between: Actions,
 ) {
-  var player = Player.new(level: start)
-  var visit = Visit { number: start, model: Model.new(level_at(start)) }
-  for action in [Action.move(:admit), :move(:hold)] { visit.act(edit player, action) }
-  plan(edit visit, edit player, [(Stroke.detour, Repeats(2))] + strokes, enters: false)
-  for action in between { visit.act(edit player, action) }
-  while visit.number != start {
-    visit.act(edit player, if visit.number < start { :next_level } else { :previous_level })
+  var both = Lockstep.new(start)
+  for action in [Action.move(:admit), :move(:hold)] { both.act(action) }
+  both.plan([(Stroke.detour, Repeats(2))] + strokes, enters: false)
+  for action in between { both.act(action) }
+  while both.model.number != start {
+    both.act(if both.model.number < start { :next_level } else { :previous_level })
   }
 
-  if not visit.model.is_open() { visit.act(edit player, :retry) }
-  plan(edit visit, edit player, [(:undo, 1), (:undo, 2), (:undo, 20), (:undo, 20)], enters: false)
-  visit.expect_shown(edit player)
+  if not both.model.shift.is_open() { both.act(:retry) }
+  both.plan([(:undo, 1), (:undo, 2), (:undo, 20), (:undo, 20)], enters: false)
+  both.expect_shown()
 }
 
 // The tests below need no model. They start with a level's safe sequence in the plan, and this many
@@ -146,7 +43,10 @@ test "whatever comes between, the plan and its undo agree with the model" (
 fn planner(number: Int, made: Int, strokes: Strokes) -> Player {
   keys = solution_keys(number)
   var player = after(number, copy keys + "r" + keys[..made % keys.size] + "t")
-  for (stroke, repeats) in strokes { _ = player.press(stroke.keys.repeat(1 + repeats % 3)) }
+  for (stroke, repeats) in strokes {
+    _ = player.press(stroke_keys(stroke).repeat(1 + repeats % 3))
+  }
+
   player
 }
 

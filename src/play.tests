@@ -2,11 +2,9 @@
 import ./board { expect_board, expect_status }
 import ./campaign { level_at }
 import ./game { Move }
+import ./lockstep { Action, Lockstep }
 import ./model { Model }
-import ./player { Player, after, key_for }
-
-// These are the lessons, which have every bridge, and the first round of made-up levels.
-const last_level = 12
+import ./player { Player, StartingLevel, after, key_for, last_level }
 
 fn expect_screen(edit player: Player, model: Model) {
   grid = player.grid()
@@ -71,129 +69,30 @@ test "the board is right when the gate closes on a line of trucks" {
   expect ended.score() == 1 and ended.line == [2, 5, 3]
 }
 
-// `play_on` follows the level's solution for a few beats, so that random games get far, and
-// `hold_out` holds until the shift is over.
-pub type Action =
-  | move(Move)
-  | play_on
-  | hold_out
-  | skip
-  | undo
-  | retry
-  | next_level
-  | previous_level
-
 type Actions = List<Action> where it.size <= 30
-pub type StartingLevel = Int where 1 <= it <= last_level
 
-// The plans as they were before an edit, and the beats that are left where it was made.
-pub data Edit { plans: Map<(Int, Int), Move>, beats_left: Int }
-
-// `past` has the model as it was before each decision. `plans` has the moves by their level and the
-// beats that are left before the gate closes, and any that it lacks is a hold.
-pub data Visit {
-  number: Int,
-  model: Model,
-  past: List<Model> = [],
-  best: Map<Int, Int> = Map(),
-  plans: Map<(Int, Int), Move> = Map(),
-  edits: List<Edit> = [],
-}
-
-fn Visit.play(edit self, edit player: Player, move: Move) {
-  player.session.send_keys(key_for(move))
-  @make(move)
-}
-
-pub fn Visit.make(edit self, move: Move) {
-  if not @model.allows(move) { return }
-  if @model.is_open() {
-    @past.push(@model)
-    @plans[(@number, @model.beats_left)] = move
-    @edits = []
-  }
-
-  @model.advance(move)
-  if not @model.allows(:hold) {
-    @best[@number] = max(@best.get(@number) else @model.score(), @model.score())
-  }
-}
-
-fn Visit.roll_out(edit self) {
-  while not @model.is_open() and @model.allows(:hold) { @make(:hold) }
-}
-
-fn Visit.start(edit self, number: Int) {
-  @roll_out()
-  if number != @number { @edits = [] }
-  (@number, @model, @past) = (number, Model.new(level_at(number)), [])
-}
-
-pub fn Visit.act(edit self, edit player: Player, action: Action) {
-  match action {
-    :move(move) => @play(edit player, move)
-    :play_on => for _ in 0..8 {
-      beat = @model.level.shift.beats - @model.beats_left
-      @play(edit player, @model.level.solution.get(beat) else :hold)
-    }
-    :hold_out => while @model.allows(:hold) { @play(edit player, :hold) }
-    :skip => {
-      player.session.send_keys("\r")
-      @roll_out()
-    }
-    :undo => {
-      player.session.send_keys("u")
-      if @past.pop() is some(earlier) { @model = earlier }
-    }
-    :retry => {
-      player.session.send_keys("r")
-      @start(@number)
-    }
-    :next_level => {
-      player.session.send_keys("n")
-      @start(@number + 1)
-    }
-    :previous_level => {
-      player.session.send_keys("p")
-      if @number > 1 { @start(@number - 1) }
-    }
-  }
-}
-
-pub fn Visit.expect_shown(self, edit player: Player) {
-  expect_screen(edit player, @model)
-  header = player.grid().text(0)
-  expect header.starts_with("Level {@number}: ")
-  if @best.get(@number) is some(score) {
-    expect header.contains(" Best {score} ")
-  } else {
-    expect not header.contains("Best")
-  }
-}
-
-fn expect_visit(start: Int, actions: [Action], rows: Int = 24) {
-  var player = Player.new((80, rows), start)
-  var visit = Visit { number: start, model: Model.new(level_at(start)) }
+fn expect_session(start: Int, actions: [Action], rows: Int = 24) {
+  var both = Lockstep.new(start, rows)
   for action in actions {
-    visit.act(edit player, action)
-    visit.expect_shown(edit player)
+    both.act(action)
+    both.expect_shown()
   }
 }
 
 test "any play agrees with the model" (start: StartingLevel, actions: Actions, taller: u8) {
-  expect_visit(start, actions, 24 + taller / 8)
+  expect_session(start, actions, 24 + taller / 8)
 }
 
 test "undo goes back one decision at a time, from the end of a shift to its start" {
-  expect_visit(5, [Action.play_on, :play_on, :play_on, :hold_out] + List.filled(21, Action.undo))
+  expect_session(5, [Action.play_on, :play_on, :play_on, :hold_out] + List.filled(21, Action.undo))
 }
 
 test "undo doesn't reach back into another level" {
-  expect_visit(2, [:play_on, each(Action.next_level, :previous_level), :undo])
+  expect_session(2, [:play_on, each(Action.next_level, :previous_level), :undo])
 }
 
 test "a best score may be negative, and a worse game or a change of level doesn't lose it" {
-  expect_visit(2, [
+  expect_session(2, [
     :move(:detour),
     :hold_out,
     :retry,

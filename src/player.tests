@@ -26,6 +26,10 @@ pub fn solution_keys(level: LevelNumber) -> Text { keys_for(level_at(level).solu
 
 pub const quit_question = "Quit? Scores and plans aren't saved. y quits, n goes back."
 
+// These are the lessons, which have every bridge, and the first round of made-up levels.
+pub const last_level = 12
+pub type StartingLevel = Int where 1 <= it <= last_level
+
 pub data Player { app: App, session: ui.Session }
 
 pub fn Player.new(size: (Int, Int) = (80, 24), level: LevelNumber = 1) -> Player {

@@ -2,8 +2,7 @@
 import ./board { keys_of }
 import ./campaign { level_at }
 import ./game { Move }
-import ./play { StartingLevel }
-import ./player { Player, after, key_for, keys_for }
+import ./player { Player, StartingLevel, after, key_for, keys_for }
 
 const rolling = "The last trucks are rolling across. Enter skips the wait."
 const beat = 160ms
