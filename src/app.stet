@@ -6,7 +6,7 @@ import ./editor { Command }
 import ./game { Game, Move, heeds_limits }
 import ./level { Level }
 import ./plan { Plan }
-import ./planned { follows, holds_until, score_at }
+import ./plan_spec { follows, holds_until, score_at }
 
 pub type HelpPage = playing | planning
 

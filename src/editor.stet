@@ -1,6 +1,6 @@
 // What each of the plan's keys does. A cursor counts the beats ahead, and is 0 on the next one.
 import ./game { Game, Move }
-import ./outlook
+import ./plan_outcome
 import ./plan { Plan }
 
 pub type Command = left | right | home | end | write(Move) | insert | remove | clear
@@ -26,7 +26,7 @@ pub fn apply(edit plan: Plan, game: Game, cursor: Size, command: Command) -> Siz
   cursor
 }
 
-fn step_right(game: Game, cursor: Size) -> Size { min(cursor + 1, outlook.length(game) - 1) }
+fn step_right(game: Game, cursor: Size) -> Size { min(cursor + 1, plan_outcome.length(game) - 1) }
 
 fn ends_in_hold(plan: Plan, game: Game) -> Bool {
   game.beat + past_last_truck(plan, game) < game.shift.beats
@@ -34,7 +34,7 @@ fn ends_in_hold(plan: Plan, game: Game) -> Bool {
 
 // An admit or a detour that has no truck counts as a hold.
 fn past_last_truck(plan: Plan, game: Game) -> Size {
-  last =
-    outlook.marks(game, plan).find_last_where(mark => mark is :admit(_) | :detour(_)) else return 0
+  last = plan_outcome.marks(game, plan).find_last_where(mark => mark is :admit(_) | :detour(_))
+    else return 0
   last + 1
 }

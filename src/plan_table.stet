@@ -2,10 +2,10 @@
 // gauge's reading after it.
 import extra/tui { Frame, Run, Style }
 import ./bridge { Bridge }
-import ./forecast { reading_style, ruler_style }
+import ./preview_table { reading_style, ruler_style }
 import ./game { Game }
 import ./layout { cell_columns, deck_start }
-import ./outlook { Mark }
+import ./plan_outcome { Mark }
 import ./plan { Plan }
 import ./scene { truck_color, truck_label }
 
@@ -17,8 +17,8 @@ const look_ahead = 10
 
 pub fn draw(edit frame: Frame, game: Game, plan: Plan, cursor: Size) {
   crossing = game.shift.bridge
-  marks = outlook.marks(game, plan)
-  readings = crossing.gauges.map(gauge => outlook.readings(game, plan, gauge))
+  marks = plan_outcome.marks(game, plan)
+  readings = crossing.gauges.map(gauge => plan_outcome.readings(game, plan, gauge))
   width = column_width(readings)
   shown = min((frame.columns - first_column) / width, marks.size)
   first = max(min(cursor + 1 + look_ahead, marks.size) - shown, 0)

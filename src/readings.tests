@@ -4,7 +4,7 @@ import ./board { expect_meter, expect_preview, table_row }
 import ./bridge { Bridge, Gauge, Weight }
 import ./campaign { level_at }
 import ./curves
-import ./forecast
+import ./preview_table
 import ./game { Game, Move }
 import ./level { Level, Step }
 import ./model { Model }
@@ -69,7 +69,7 @@ fn expect_legible(level: Level) {
       expect_meter(drawn(3, (edit frame) => curves.draw(edit frame, game, index)), model, gauge, 1)
     }
 
-    expect_preview(drawn(7, (edit frame) => forecast.draw(edit frame, game)), model)
+    expect_preview(drawn(7, (edit frame) => preview_table.draw(edit frame, game)), model)
     holds = List.filled(model.beats_left, Move.hold)
     planned = drawn(7, (edit frame) => plan_table.draw(edit frame, game, Plan.new(level.shift), 0))
     expect_table(planned, model.planned(holds), holds, 1)

@@ -5,7 +5,7 @@ import ./demo { Demo }
 import ./game { Game }
 import ./layout { gauge_letter }
 import ./level { Level }
-import ./outlook
+import ./plan_outcome
 import ./plan { Plan }
 import ./preview
 
@@ -37,7 +37,7 @@ pub fn demo_line(demo: Demo) -> Run {
 }
 
 pub fn plan_line(level: Level, game: Game, plan: Plan) -> Run {
-  ended = outlook.ending(game, plan)
+  ended = plan_outcome.ending(game, plan)
   scores = "and scores {ended.score()} of {level.target}."
   index = passed_gauge(ended) else return Run {
     text: "The plan is safe, {scores}",

@@ -4,11 +4,11 @@ import extra/tui { Frame, Key, Run, Style }
 import ./app { App, HelpPage }
 import ./curves
 import ./demo { Demo }
-import ./forecast
+import ./preview_table
 import ./game { Game }
 import ./help
 import ./layout { screen_columns, screen_rows }
-import ./outlook
+import ./plan_outcome
 import ./plan_table
 import ./scene
 import ./status
@@ -139,7 +139,7 @@ fn handle_demo(edit app: App) {
 
 // Returns the scale of the curves and the gap between the parts of the board: the largest that fit.
 fn spacing(gauges: Size, rows: Size) -> (Size, Size) {
-  fixed_rows = 3 + scene.height + forecast.height(gauges)
+  fixed_rows = 3 + scene.height + preview_table.height(gauges)
   choices: [(Size, Size); 4] = [(2, 1), (2, 0), (1, 1), (1, 0)]
   choices.first_where(((scale, gap)) => {
     fixed_rows + gauges * scale * curves.rows_per_scale + (gauges + 3) * gap <= rows
@@ -151,7 +151,7 @@ fn board(app: App, rows: Size) {
     game_panels(app, watched.game, status.demo_line(watched), rows)
     key_line(demo_keys)
   } else if app.cursor is some(cursor) {
-    pictured = outlook.picture(app.game, app.plan, cursor)
+    pictured = plan_outcome.picture(app.game, app.plan, cursor)
     game_panels(app, pictured, status.plan_line(app.level, app.game, app.plan), rows)
     key_line(plan_keys)
   } else {
@@ -179,9 +179,9 @@ fn game_panels(app: App, game: Game, message: Run, rows: Size) {
       ui.canvas(height: :fixed(height), (edit frame) => curves.draw(edit frame, game, index))
     }
 
-    ui.canvas(height: :fixed(forecast.height(gauges)), (edit frame) => match app.cursor {
+    ui.canvas(height: :fixed(preview_table.height(gauges)), (edit frame) => match app.cursor {
       some(cursor) => plan_table.draw(edit frame, app.game, app.plan, cursor)
-      none => forecast.draw(edit frame, game)
+      none => preview_table.draw(edit frame, game)
     })
 
     ui.styled_text([Run { text: " " }, message], wraps: false)

@@ -2,7 +2,7 @@
 import ./campaign { LevelNumber, level_at }
 import ./game { Move }
 import ./model { Model }
-import ./outlook
+import ./plan_outcome
 import ./plan_board { cursor_of, expect_plan, under_cursor }
 import ./player {
   Player, after, down, end, escape, home, key_for, left, quit_question, right, solution_keys,
@@ -17,7 +17,7 @@ fn Player.row(self, row: Int) -> List<Text> {
   var reader = Player.new(), texts = List<Text>()
   reader.app = @app
   _ = reader.press(home)
-  for _ in 0..outlook.length(@app.game) {
+  for _ in 0..plan_outcome.length(@app.game) {
     texts.push(under_cursor(reader.grid(), row).text)
     _ = reader.press(right)
   }

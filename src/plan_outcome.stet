@@ -2,7 +2,7 @@
 import ./bridge { Gauge, Weight, exact_reading }
 import ./game { Game }
 import ./plan { Plan }
-import ./planned { follows, goes_on, standing }
+import ./plan_spec { follows, goes_on, standing }
 
 // Returns how many beats lie ahead, up to where a truck that's admitted on the gate's last beat
 // would be on the last cell.
