@@ -1,8 +1,8 @@
 // Draws the plan as a table in the preview's place. A column is a beat, with its move and then each
 // gauge's reading after it.
 import extra/tui { Frame, Run, Style }
+import ./beat_table { put_before, width_of }
 import ./bridge { Bridge }
-import ./preview_table { reading_style, ruler_style }
 import ./game { Game }
 import ./layout { cell_columns, deck_start }
 import ./plan_outcome { Mark }
@@ -22,25 +22,21 @@ pub fn draw(edit frame: Frame, game: Game, plan: Plan, cursor: Size) {
   width = column_width(readings)
   shown = min((frame.columns - first_column) / width, marks.size)
   first = max(min(cursor + 1 + look_ahead, marks.size) - shown, 0)
+  ends = List.filled_by(shown, at => first_column + (at + 1) * width)
 
-  frame.put(1, 0, "Beats ahead".pad_end(first_column - 1 + shown * width), ruler_style)
-  frame.put(1, 1, "Plan", Style { bold: true })
-  for index in 0..crossing.gauges.size {
-    frame.put(11, 2 + index, layout.gauge_letter(index), Style { bold: true })
+  beat_table.draw_ruler(edit frame, ends, first_beat: first + 1)
+  beat_table.draw_name(edit frame, 1, "Plan")
+  for at, end in ends {
+    move = label(marks[first + at], crossing)
+    put_before(edit frame, end, 1, move.text, move.style)
+    if first + at == cursor {
+      draw_cursor(edit frame, end, 0, Run { text: "{cursor + 1}" })
+      draw_cursor(edit frame, end, 1, move)
+    }
   }
 
-  for ahead in first..first + shown {
-    end = first_column + (ahead - first + 1) * width
-    number = Run { text: "{ahead + 1}", style: ruler_style }
-    for row, run in [number, label(marks[ahead], crossing)] {
-      put_before(edit frame, end, row, if ahead == cursor { under_cursor(run) } else { run })
-    }
-
-    for index, gauge in crossing.gauges {
-      reading = readings[index][ahead]
-      run = Run { text: "{reading}", style: reading_style(gauge, reading) }
-      put_before(edit frame, end, 2 + index, run)
-    }
+  for index, gauge in crossing.gauges {
+    beat_table.draw_readings(edit frame, ends, 2 + index, index, gauge, readings[index][first..])
   }
 }
 
@@ -48,7 +44,7 @@ pub fn draw(edit frame: Frame, game: Game, plan: Plan, cursor: Size) {
 fn column_width(readings: [List<Int>]) -> Size {
   var width: Size = cell_columns
   for row in readings {
-    for reading in row { width = max(width, "{reading}".size + 1) }
+    for reading in row { width = max(width, width_of(reading)) }
   }
 
   width
@@ -67,11 +63,7 @@ fn label(mark: Mark, crossing: Bridge) -> Run {
 }
 
 // The cursor is inverted, so that it can be seen with no colors.
-fn under_cursor(run: Run) -> Run {
+fn draw_cursor(edit frame: Frame, end: Int, row: Int, run: Run) {
   style = Style { color: run.style.color, reverse: true, bold: true }
-  Run { text: run.text.pad_start(cell_columns - 1), style }
-}
-
-fn put_before(edit frame: Frame, end: Int, row: Int, run: Run) {
-  frame.put(end - run.text.char_count(), row, run.text, run.style)
+  put_before(edit frame, end, row, run.text.pad_start(cell_columns - 1), style)
 }

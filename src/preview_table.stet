@@ -1,9 +1,8 @@
 // Draws the preview as a table, with a row for each gauge and move. A column is a beat, and lies
 // under the cell that the truck at the gate would have reached by then, as nearly as its
 // numbers allow.
-import extra/tui { Frame, Style }
-import ./bridge { Gauge }
-import ./curves
+import extra/tui { Frame }
+import ./beat_table { letter_column, width_of }
 import ./game { Game, Move }
 import ./layout { cell_middle, screen_columns }
 import ./preview
@@ -11,26 +10,20 @@ import ./preview
 // A detour leaves the deck just as a hold does, so it needs no rows of its own.
 const shown_moves: [Move; 2] = [:admit, :hold]
 
-const letter_column = 11
-
 pub fn height(gauges: Size) -> Size { 1 + shown_moves.size * gauges }
 
 pub fn draw(edit frame: Frame, game: Game) {
   if not game.allows(:hold) { return }
 
   ends = column_ends(column_widths(game))
-  frame.put(1, 0, "Beats ahead".pad_end(ends[ends.size - 1] - 1), ruler_style)
-  for cell, end in ends { put_number(edit frame, end, 0, cell + 1, ruler_style) }
+  beat_table.draw_ruler(edit frame, ends, first_beat: 1)
 
   var row = 1
   for move in shown_moves {
     for index, gauge in game.shift.bridge.gauges {
       if preview.readings(game, move, gauge) is some(readings) {
-        if index == 0 { frame.put(1, row, "If {move}", Style { bold: true }) }
-        frame.put(letter_column, row, layout.gauge_letter(index), Style { bold: true })
-        for cell, end in ends {
-          put_number(edit frame, end, row, readings[cell], reading_style(gauge, readings[cell]))
-        }
+        if index == 0 { beat_table.draw_name(edit frame, row, "If {move}") }
+        beat_table.draw_readings(edit frame, ends, row, index, gauge, readings)
       }
 
       row += 1
@@ -51,8 +44,6 @@ fn column_widths(game: Game) -> List<Size> {
   widths
 }
 
-fn width_of(number: Int) -> Size { "{number}".size + 1 }
-
 // Returns where each column ends, for as many as there's room for. One leaves its place under its
 // cell only to make room for a reading such as -100.
 fn column_ends(widths: [Size]) -> List<Int> {
@@ -67,18 +58,4 @@ fn column_ends(widths: [Size]) -> List<Int> {
   }
 
   ends
-}
-
-pub const ruler_style = Style { dim: true, underline: true }
-
-fn put_number(edit frame: Frame, end: Int, row: Int, number: Int, style: Style) {
-  text = "{number}"
-  frame.put(end - text.size, row, text, style)
-}
-
-// An overload is inverted too, so that it stands out with no colors.
-pub fn reading_style(gauge: Gauge, reading: Int) -> Style {
-  if reading == 0 { return Style { dim: true } }
-  is_over = gauge.is_passed_by(reading)
-  Style { color: curves.reading_color(gauge, reading), reverse: is_over, bold: is_over }
 }
