@@ -67,3 +67,16 @@ pub fn Bridge.carries(self, trucks: [Truck]) -> Bool {
 
   true
 }
+
+// Returns whether a truck of this weight gets across with no companion.
+pub fn Bridge.carries_alone(self, weight: Weight) -> Bool {
+  claim result == not passes_a_limit_alone(self, weight)
+
+  @carries([Truck { weight, entered: 0 }])
+}
+
+pub spec fn passes_a_limit_alone(bridge: Bridge, weight: Weight) -> Bool {
+  any gauge in bridge.gauges {
+    any influence in gauge.line { weight * influence > gauge.limit }
+  }
+}

@@ -32,3 +32,7 @@ test "a bridge carries a heavy truck only with a companion in the right place" {
   expect not with_limit(40).carries([Truck { weight: 2, entered: 0 }, heavy])
   expect with_limit(40).carries([Truck { weight: 2, entered: 1 }, heavy])
 }
+
+test "a truck crosses alone if it only reaches the limit" {
+  expect with_limit(40).carries_alone(5) and not with_limit(39).carries_alone(5)
+}

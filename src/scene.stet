@@ -1,6 +1,6 @@
 // Draws the queue, the gate, the bridge and the trucks on it.
 import extra/tui { Color, Frame, Run, Style }
-import ./bridge { Bridge, Truck, Weight }
+import ./bridge { Bridge, Weight, passes_a_limit_alone }
 import ./game { Game }
 import ./layout { cell_columns, cell_middle, cell_start, deck_start }
 
@@ -28,28 +28,16 @@ pub fn draw(edit frame: Frame, game: Game) {
 
 pub fn truck_color(weight: Weight, crossing: Bridge) -> Color {
   // A truck is purple just if there's a cell where it would pass a limit by itself.
-  claim (result is :magenta) == passes_a_limit_alone(weight, crossing)
+  claim (result is :magenta) == passes_a_limit_alone(crossing, weight)
 
-  if can_cross_alone(weight, crossing) { :yellow } else { :magenta }
+  if crossing.carries_alone(weight) { :yellow } else { :magenta }
 }
 
 pub fn truck_label(weight: Weight, crossing: Bridge) -> Text {
   // A truck has the mark just if it can't cross alone, and it takes the place of the "t".
-  claim result == if passes_a_limit_alone(weight, crossing) { "{weight}!" } else { "{weight}t" }
+  claim result == if passes_a_limit_alone(crossing, weight) { "{weight}!" } else { "{weight}t" }
 
-  if can_cross_alone(weight, crossing) { "{weight}t" } else { "{weight}!" }
-}
-
-fn can_cross_alone(weight: Weight, crossing: Bridge) -> Bool {
-  claim result == not passes_a_limit_alone(weight, crossing)
-
-  crossing.carries([Truck { weight, entered: 0 }])
-}
-
-spec fn passes_a_limit_alone(weight: Weight, crossing: Bridge) -> Bool {
-  any gauge in crossing.gauges {
-    any influence in gauge.line { weight * influence > gauge.limit }
-  }
+  if crossing.carries_alone(weight) { "{weight}t" } else { "{weight}!" }
 }
 
 fn draw_truck(edit frame: Frame, column: Int, weight: Weight, crossing: Bridge) {

@@ -14,7 +14,7 @@ fn Convoy.trucks(self) -> [Truck; 3] { [@leader, @heavy, @follower] }
 
 fn safe_convoys(crossing: Bridge, weight: Weight) -> List<Convoy> {
   var convoys = List<Convoy>()
-  if crossing.carries([Truck { weight, entered: 0 }]) { return convoys }
+  if crossing.carries_alone(weight) { return convoys }
 
   for lead in 1..=longest_gap {
     for lag in 1..=longest_gap {
