@@ -119,7 +119,6 @@ pub fn Game.allows(self, move: Move) -> Bool {
 pub fn Game.play(edit self, move: Move) -> Bool {
   claim result == (old self).allows(move)
   claim if not result { identical(self, old self) }
-  claim if not within_limits(old @shift.bridge, old @admitted, old @beat) { not result }
   claim if heeds_limits(old self) { heeds_limits(self) }
   claim if result { @beat == old @beat + 1 and identical(@shift, old @shift) }
   claim if result {

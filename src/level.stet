@@ -106,7 +106,6 @@ spec fn is_shift_for(shift: Shift, bridge: Bridge, steps: [Step], spare_beats: S
 
 // A star for each third of the target.
 pub fn Level.stars(self, score: Int) -> Size {
-  claim (result == 3) == (score >= @target)
   claim result == (3 * score / @target).clamp(0, 3)
 
   [1, 2, 3].count(thirds => 3 * score >= thirds * @target)

@@ -12,7 +12,7 @@ import ./preview
 pub fn line(level: Level, game: Game) -> Run {
   // Until the shift is over, the status is a warning just if holding leads to an overload.
   claim if game.allows(:hold) {
-    (result.style.color is :yellow) == any beat: Int {
+    is_warning(result) == any beat: Int {
       beat > game.beat and not within_limits(game.shift.bridge, game.admitted, beat)
     }
   }
@@ -25,6 +25,10 @@ pub fn line(level: Level, game: Game) -> Run {
     :overloaded => Run { text: overload(level, game), style: Style { color: :red, bold: true } }
   }
 }
+
+// Of the statuses that `line` gives, only a warning is yellow. Its claim goes by that and not by
+// the words, since a level's tip could be any text, even a warning's. The words are tested instead.
+spec fn is_warning(status: Run) -> Bool { status.style.color is :yellow }
 
 pub fn demo_line(demo: Demo) -> Run {
   progress = match demo.game.phase() {
