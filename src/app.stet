@@ -1,269 +1,16 @@
-// The player's session: the level, the game on it, the plans and the best scores. This module knows
-// nothing about the screen.
+// All of the program's state: the player's session, and whatever is shown in its place.
 import ./campaign { LevelNumber }
 import ./demo { Demo }
-import ./editor { Command }
-import ./game { Game, Move, heeds_limits }
-import ./level { Level }
-import ./plan { Plan }
-import ./plan_spec { follows, holds_until, score_at }
+import ./help { HelpPage }
+import ./session { Session }
 
-pub type HelpPage = playing | planning
-
-// A change to the plan. `beat` counts from the start of the shift, since the game can be undone or
-// retried before the edit is.
-data Edit { before: Plan, beat: Size }
-
-// `past` has the game as it was before each of the player's decisions. A `demo` has a game of
-// its own, so watching one changes neither the player's game nor a best score. There's a
-// `cursor` while the plan is open, which is 0 on the next beat. `left_plans` has each level's plan
-// as it was when the player last left it, and is frozen because every key copies the App.
-pub type App {
-  pub readonly number: LevelNumber,
-  pub readonly level: Level,
-  pub readonly game: Game,
-  pub readonly plan: Plan,
-  pub readonly cursor: Size? = none,
-  pub demo: Demo? = none,
-  pub help: HelpPage? = none,
-  pub is_asking_to_quit: Bool = false,
-  pub readonly has_begun: Bool = false,  // a move has been made or a plan changed, on any level
-  past: List<Game> = [],
-  edits: List<Edit> = [],  // since the last decision or change of level
-  best_scores: Map<LevelNumber, Int> = Map(),
-  left_plans: Frozen<Map<LevelNumber, Plan>> = Frozen.of(Map()),
-}
-  // The player is always on the level's own shift, even after an undo, so its target can be won.
-  claim identical(@game.shift, @level.shift)
-  claim every earlier in @past { identical(earlier.shift, @level.shift) }
-  // The player's game never goes on past a beat at which a gauge was over its limit.
-  claim heeds_limits(@game) and every earlier in @past { heeds_limits(earlier) }
-  // A plan always has a move for each beat of its own level, however it came back.
-  claim @plan.moves.size == @level.shift.beats and @level.shift.beats == beats_on(@number)
-  claim every step in @edits { step.before.moves.size == @level.shift.beats }
-  claim every number, plan in @left_plans.value { plan.moves.size == beats_on(number) }
-  // Nothing that's done on one level changes or forgets another level's plan.
-  claim every method {
-    every number, plan in (old @left_plans).value {
-      number == old @number
-        or (@left_plans.value.get(number) == plan and (number != @number or @plan == plan))
-    }
-  }
-  // A level's best score never goes down, and is never forgotten.
-  claim every method {
-    every number, score in old @best_scores {
-      @best_scores.get(number) is some(now) and now >= score
-    }
-  }
-
-fn beats_on(number: LevelNumber) -> Int { campaign.level_at(number).shift.beats }
-
-// The plan is as it was, and so are the edits that can be taken back.
-spec fn keeps_plan(after: App, before: App) -> Bool {
-  after.plan == before.plan and after.edits == before.edits
+// A `demo` has a game of its own, so watching one changes neither the player's game nor a best
+// score.
+pub data App {
+  session: Session,
+  demo: Demo? = none,
+  help: HelpPage? = none,
+  is_asking_to_quit: Bool = false,
 }
 
-pub fn App.new(number: LevelNumber) -> App {
-  first = campaign.level_at(number)
-  App { number, level: first, game: Game.new(first.shift), plan: Plan.new(first.shift) }
-}
-
-// A move that the game doesn't allow is ignored.
-pub fn App.play(edit self, move: Move) {
-  // A decision changes the plan only at its own beat, and leaves no edit to take back.
-  claim if (old @game).phase() is :open {
-    @edits.is_empty() and every beat, planned in old @plan.moves {
-      @plan.moves[beat] == if beat == old @game.beat { move } else { planned }
-    }
-  } else {
-    keeps_plan(self, old self)
-  }
-
-  // Rolling on isn't a decision, so one undo goes back over all of it, and it isn't in the plan.
-  if @game.phase() is :open {
-    @past.push(@game)
-    @plan.write(@game.beat, move)
-    @edits.clear()
-    @has_begun = true
-  }
-
-  if @game.play(move) and @game.is_over() {
-    score = @game.score()
-    edit best = @best_scores.get_or_insert(@number, score)
-    best = max(best, score)
-  }
-}
-
-// If the last trucks are rolling, ends the shift just as waiting would, even in an overload.
-pub fn App.skip_wait(edit self) {
-  claim if (old @game).phase() is :clearing {
-    follows(@game, old @game, []) and holds_until(old @game, @game.beat)
-  } else {
-    identical(self, old self)
-  }
-
-  claim counts_rolling_shift(self, old self)
-
-  // It isn't a decision, so it's neither in the plan nor a step for undo.
-  claim keeps_plan(self, old self) and identical(@past, old @past) and @number == old @number
-
-  while @game.phase() is :clearing {
-    invariant if @game.phase() is :clearing or @game.beat == old @game.beat {
-      identical(@best_scores, old @best_scores)
-    } else {
-      counts_score(self, old self, score_at(old @game, @game.beat))
-    }
-
-    @play(:hold)
-  }
-}
-
-// If the last trucks were rolling, the score that waiting gives has counted toward their level's
-// best. No other best score is different.
-spec fn counts_rolling_shift(after: App, before: App) -> Bool {
-  if before.game.phase() is not :clearing {
-    return identical(after.best_scores, before.best_scores)
-  }
-
-  any end: Int {
-    holds_until(before.game, end) and counts_score(after, before, score_at(before.game, end))
-  }
-}
-
-spec fn counts_score(after: App, before: App, score: Int) -> Bool {
-  (now, earlier) = (after.best_scores, before.best_scores)
-  now.get(before.number) is some(best)
-    and best == max(score, earlier.get(before.number) else score)
-    and every other: LevelNumber {
-      other == before.number or now.get(other) == earlier.get(other)
-    }
-}
-
-pub fn App.undo(edit self) {
-  claim identical(@best_scores, old @best_scores) and keeps_plan(self, old self)
-
-  if @past.pop() is some(earlier) { @game = earlier }
-}
-
-// A shift whose last trucks are rolling counts toward the best score.
-pub fn App.restart(edit self) {
-  claim counts_rolling_shift(self, old self) and keeps_plan(self, old self)
-
-  @skip_wait()
-  @game = Game.new(@level.shift)
-  @past.clear()
-}
-
-// Planning has left the level, the game and the best scores as they were.
-spec fn is_same_but_for_plan(after: App, before: App) -> Bool {
-  identical((after.number, after.level, after.game), (before.number, before.level, before.game))
-    and identical((after.past, after.best_scores), (before.past, before.best_scores))
-}
-
-pub fn App.open_plan(edit self) {
-  claim is_same_but_for_plan(self, old self) and keeps_plan(self, old self)
-
-  if @game.phase() is :open { @cursor = 0 }
-}
-
-pub fn App.close_plan(edit self) {
-  claim is_same_but_for_plan(self, old self) and keeps_plan(self, old self)
-
-  @cursor = none
-}
-
-pub fn App.edit_plan(edit self, command: Command) {
-  claim is_same_but_for_plan(self, old self)
-
-  // It's a step for undo just if it changes the plan.
-  claim if @plan == old @plan {
-    @edits == old @edits
-  } else {
-    old @cursor is some(cursor)
-      and @edits.last() is some(last)
-      and last.before == old @plan
-      and last.beat == @game.beat + cursor
-      and @edits == old @edits + [last]
-  }
-
-  cursor = @cursor else return
-  before = copy @plan
-  @cursor = editor.apply(edit @plan, @game, cursor, command)
-  if @plan != before {
-    @edits.push(Edit { before, beat: @game.beat + cursor })
-    @has_begun = true
-  }
-}
-
-// Takes back the last edit that changed the plan, and puts the cursor where that was done.
-pub fn App.undo_edit(edit self) {
-  claim is_same_but_for_plan(self, old self)
-  claim if old @cursor is not none and (old @edits).last() is some(last) {
-    @plan == last.before
-      and @edits + [last] == old @edits
-      and @cursor is some(cursor)
-      and @game.beat + cursor == last.beat
-  } else {
-    identical(self, old self)
-  }
-
-  if @cursor is none { return }
-  last = @edits.pop() else return
-  @plan = last.before
-  @cursor = last.beat - @game.beat
-}
-
-// Closes the plan, and really makes the moves before its cursor, while there's a decision left.
-pub fn App.play_plan(edit self) {
-  claim @cursor is none and @plan == old @plan and follows(@game, old @game, @plan.moves)
-
-  // Each move is a decision that undo can take back, and only running out of those stops it short.
-  claim @past.size - old @past.size == @game.beat - old @game.beat
-  claim if old @cursor is some(cursor) {
-    made = @game.beat - old @game.beat
-    made == cursor or (made < cursor and @game.phase() is not :open)
-  }
-
-  cursor = @cursor.take() else return
-  for made in 0..cursor {
-    invariant @cursor is none and @plan == old @plan and follows(@game, old @game, @plan.moves)
-    invariant @game.beat == old @game.beat + made and @past.size == old @past.size + made
-
-    if @game.phase() is not :open { break }
-    @play(@plan.next_move(@game))
-  }
-}
-
-// Returns the best score that a game on this level has ended with.
-pub fn App.best_score(self) -> Int? { @best_scores.get(@number) }
-
-// Starts the level that's this many after the current one, if there is one, with the plan that was
-// left there. A shift whose last trucks are rolling counts toward the best of the level that's
-// left.
-pub fn App.change_level(edit self, step: Int) {
-  claim if 1 <= old @number + step <= Int.max_value() {
-    @number == old @number + step and counts_rolling_shift(self, old self)
-  } else {
-    identical(self, old self)
-  }
-
-  // The plan that's left is kept, a first visit has a new one, and no edit comes along.
-  claim if @number != old @number {
-    @left_plans.value.get(old @number) == old @plan
-      and ((old @left_plans).value.has(@number) or every move in @plan.moves { move is :hold })
-      and @edits.is_empty()
-  }
-
-  sum = @number.checked_add(step) else return
-  number = LevelNumber.of(sum) else return
-  @skip_wait()
-  @left_plans.edit_value(plans => { plans[@number] = @plan })
-  self = App {
-    ..App.new(number),
-    best_scores: @best_scores,
-    left_plans: @left_plans,
-    has_begun: @has_begun,
-  }
-
-  if @left_plans.value.get(number) is some(left) { @plan = left }
-}
+pub fn App.new(number: LevelNumber) -> App { App { session: Session.new(number) } }

@@ -1,8 +1,9 @@
 // The pages that say how to play and how to plan.
 import extra/term_ui as ui
 import extra/tui { Style }
-import ./app { HelpPage }
 import ./game { detour_fee }
+
+pub type HelpPage = playing | planning
 
 pub fn show(page: HelpPage) {
   match page {

@@ -5,7 +5,7 @@ import ./player { Player, after, home }
 // The session is compared too, since the help or a small terminal could hide a move.
 fn expect_alike(edit player: Player, edit other: Player) {
   expect player.grid() == other.grid()
-  expect player.app == other.app and player.session.has_quit() == other.session.has_quit()
+  expect player.app == other.app and player.terminal.has_quit() == other.terminal.has_quit()
 }
 
 const alphabet = "abcdefghijklmnopqrstuvwxyz"

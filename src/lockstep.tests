@@ -38,7 +38,7 @@ pub fn Lockstep.new(level: Int, rows: Int = 24) -> Lockstep {
   Lockstep { player: Player.new((80, rows), level), model: SessionModel.new(level) }
 }
 
-fn Lockstep.send(edit self, keys: Str) { @player.session.send_keys(keys) }
+fn Lockstep.send(edit self, keys: Str) { @player.terminal.send_keys(keys) }
 
 pub fn Lockstep.act(edit self, action: Action) {
   match action {

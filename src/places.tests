@@ -18,7 +18,7 @@ pub table Place | keys: Str    | columns: Int | rows: Int | shows: Str {
 
 pub fn player_at(place: Place) -> Player {
   var player = after(2, place.keys)
-  player.session.resize((place.columns, place.rows))
+  player.terminal.resize((place.columns, place.rows))
   expect player.screen().contains(place.shows)
   player
 }

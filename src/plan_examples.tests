@@ -17,7 +17,7 @@ fn Player.row(self, row: Int) -> List<Text> {
   var reader = Player.new(), texts = List<Text>()
   reader.app = @app
   _ = reader.press(home)
-  for _ in 0..plan_outcome.length(@app.game) {
+  for _ in 0..plan_outcome.length(@game()) {
     texts.push(under_cursor(reader.grid(), row).text)
     _ = reader.press(right)
   }
@@ -225,7 +225,7 @@ test "Enter stops at an overload, and the plan outlasts a retry and a change of 
   var player = after(4, "taaaaaaa")
   expect player.status().starts_with("The plan overloads gauge A in 3 beats, at 56,")
   ended = player.press("\r")
-  expect player.app.game.beat == 3 and player.status().contains("Overload! Gauge A read 56")
+  expect player.game().beat == 3 and player.status().contains("Overload! Gauge A read 56")
   expect player.press("t") == ended
   _ = player.press("rt")
   expect player.moves(7) == "2t 9! 4t 6! 5t 7! ?"
@@ -298,7 +298,7 @@ test "u brings back a move with no truck that an insert pushed off the end" {
   var player = after(1, "t" + "d".repeat(17) + home)
   before = player.screen()
   expect player.press("i") != before and player.press("u") == before
-  expect player.app.plan.moves == List.filled(17, Move.detour)
+  expect player.app.session.plan.moves == List.filled(17, Move.detour)
 }
 
 test "a detour that comes after the overload costs nothing" {

@@ -19,7 +19,7 @@ fn play_through(number: Int, moves: [Move], rows: Int = 24) -> Model {
   var beat = 0
   while model.allows(:hold) {
     move = if model.is_open() { moves.get(beat) else :hold } else { :hold }
-    player.session.send_keys(key_for(move))
+    player.terminal.send_keys(key_for(move))
     model.advance(move)
     expect_screen(edit player, model)
     beat += 1

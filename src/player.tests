@@ -4,7 +4,7 @@ import extra/tui { Frame, Style }
 import ./app { App }
 import ./board { status_of }
 import ./campaign { LevelNumber, level_at }
-import ./game { Move }
+import ./game { Game, Move }
 import ./view
 
 pub const left = "\x1b[D"
@@ -30,10 +30,10 @@ pub const quit_question = "Quit? Scores and plans aren't saved. y quits, n goes 
 pub const last_level = 12
 pub type StartingLevel = Int where 1 <= it <= last_level
 
-pub data Player { app: App, session: ui.Session }
+pub data Player { app: App, terminal: ui.Session }
 
 pub fn Player.new(size: (Int, Int) = (80, 24), level: LevelNumber = 1) -> Player {
-  Player { app: App.new(level), session: ui.Session.new(size) }
+  Player { app: App.new(level), terminal: ui.Session.new(size) }
 }
 
 // Starts a level, with the help closed, and types these keys.
@@ -45,8 +45,10 @@ pub fn after(level: LevelNumber, keys: Str) -> Player {
 
 pub fn screen_after(keys: Str) -> Text { after(1, keys).screen() }
 
+pub fn Player.game(self) -> read Game { @app.session.game }
+
 fn Player.frame(edit self) -> Frame {
-  @session.render((edit provider) => with ui.View = edit provider { view.show(edit @app) })
+  @terminal.render((edit provider) => with ui.View = edit provider { view.show(edit @app) })
 }
 
 pub fn Player.screen(edit self) -> Text { @frame().text() }
@@ -54,13 +56,13 @@ pub fn Player.screen(edit self) -> Text { @frame().text() }
 pub fn Player.status(edit self) -> Text { status_of(@grid()) }
 
 pub fn Player.press(edit self, keys: Str) -> Text {
-  @session.send_keys(keys)
+  @terminal.send_keys(keys)
   @screen()
 }
 
 pub fn Player.wait(edit self, beats: Size, beat: Duration) -> Text {
   for _ in 0..beats {
-    @session.advance(beat)
+    @terminal.advance(beat)
     _ = @screen()
   }
 

@@ -3,14 +3,14 @@ import ./places { Place, player_at }
 import ./player { Player, after, end, escape, home, left, quit_question, right }
 
 fn Player.is_asking(edit self) -> Bool {
-  @screen().contains(quit_question) and not @session.has_quit()
+  @screen().contains(quit_question) and not @terminal.has_quit()
 }
 
 test "q quits at once until a move is made or a plan is changed" {
   looking = "t" + right + end + home
   var player = after(1, each("", "?", "s", "t", "t?", "nnp", "ur\r", looking, "thixcu", "t\r"))
   _ = player.wait(each(0, 30), 1s)
-  expect not player.press("q").contains(quit_question) and player.session.has_quit()
+  expect not player.press("q").contains(quit_question) and player.terminal.has_quit()
 }
 
 test "from then on it asks, on any level and even after an undo, and y quits" {
@@ -18,13 +18,13 @@ test "from then on it asks, on any level and even after an undo, and y quits" {
   var player = after(1, work + each("", "n", "np") + each("", "t", "?", "t?", "s") + "q")
   expect player.is_asking()
   _ = player.press("y")
-  expect player.session.has_quit()
+  expect player.terminal.has_quit()
 }
 
 test "q and y quit from every place, and so do their capitals" {
   var player = player_at(each(Place.all))
   _ = player.press(each("qy", "QY"))
-  expect player.session.has_quit()
+  expect player.terminal.has_quit()
 }
 
 test "other keys don't answer, and n doesn't change the level too" {
@@ -35,7 +35,7 @@ test "other keys don't answer, and n doesn't change the level too" {
   expect screen.contains("Level 1: ") and screen.contains(" 12 limit 40")
   expect screen.contains("Gate closes in 15")
   _ = player.press("QY")
-  expect player.session.has_quit()
+  expect player.terminal.has_quit()
 }
 
 test "the last trucks wait for the answer, and then roll on" {
@@ -61,18 +61,18 @@ test "the safe sequence waits for the answer, and then goes on unless it was pau
 
 test "in a terminal that's too small, q quits at once" {
   var player = after(1, each("", "a", "aq"))
-  player.session.resize(each((79, 24), (80, 23), (1, 1), (0, 0)))
+  player.terminal.resize(each((79, 24), (80, 23), (1, 1), (0, 0)))
   _ = player.screen()
   _ = player.press(each("q", "aq"))
-  expect player.session.has_quit()
+  expect player.terminal.has_quit()
 }
 
 test "the question takes no answer unseen, and is still there when there's room again" {
   var player = after(1, "aq")
-  player.session.resize((79, 24))
+  player.terminal.resize((79, 24))
   _ = player.screen()
   _ = player.press(each("y", "n"))
-  player.session.resize((80, 24))
+  player.terminal.resize((80, 24))
   expect player.is_asking()
 }
 

@@ -58,11 +58,11 @@ test "planning changes nothing in the game" (number: StartingLevel, made: u8, st
 
 test "what the screen promises comes true" (number: StartingLevel, made: u8, strokes: Strokes) {
   var by_enter = planner(number, made, strokes), by_hand = planner(number, made, strokes)
-  (start, verdict) = (copy by_hand.app.game, by_hand.status())
+  (start, verdict) = (copy by_hand.game(), by_hand.status())
   gauges = start.shift.bridge.gauges
   _ = by_hand.press("t")
   _ = by_enter.press(home)
-  while not by_hand.app.game.is_over() {
+  while not by_hand.game().is_over() {
     grid = by_enter.grid()
     column = List.filled_by(1 + gauges.size, row => under_cursor(grid, 1 + row).text)
     key = if column[0].starts_with("d") {
@@ -74,7 +74,7 @@ test "what the screen promises comes true" (number: StartingLevel, made: u8, str
     }
 
     screen = by_hand.press(key)
-    is_past_table = by_hand.app.game.beat == start.shift.beats + start.shift.bridge.length
+    is_past_table = by_hand.game().beat == start.shift.beats + start.shift.bridge.length
     for index, gauge in gauges {
       reading = if is_past_table { "0" } else { column[1 + index] }
       expect screen.contains(" {reading} limit {gauge.limit}")
@@ -83,8 +83,8 @@ test "what the screen promises comes true" (number: StartingLevel, made: u8, str
     _ = by_enter.press(right)
   }
 
-  ended = by_hand.app.game
-  expect verdict.ends_with(", and scores {ended.score()} of {by_hand.app.level.target}.")
+  ended = by_hand.game()
+  expect verdict.ends_with(", and scores {ended.score()} of {by_hand.app.session.level.target}.")
   if gauges.find_where(gauge => ended.reading(gauge) > gauge.limit) is some(index) {
     expect verdict.contains("overloads gauge {letters[index]} in {ended.beat - start.beat} beat")
     expect verdict.contains(", at {ended.reading(gauges[index])},")

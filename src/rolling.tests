@@ -20,7 +20,7 @@ fn after_deciding(number: Int, slips: Slips, beats: Size) -> Player {
   var moves = copy level.solution, player = Player.new(level: number)
   moves.grow_to(level.shift.beats, :hold)
   for (at, move) in slips { moves[at % moves.size] = move }
-  while player.app.game.phase() is :open { _ = player.press(key_for(moves[player.app.game.beat])) }
+  while player.game().phase() is :open { _ = player.press(key_for(moves[player.game().beat])) }
   _ = player.wait(beats, beat)
   player
 }
@@ -40,14 +40,14 @@ test "Enter takes the last trucks across, and one undo goes back to before the l
 test "Enter skips the rest of a wait that has begun, behind a closed gate" {
   var player = after(2, "h".repeat(24) + "a")
   _ = player.wait(3, beat)
-  expect player.app.game.beat == 28 and player.status() == rolling
+  expect player.game().beat == 28 and player.status() == rolling
   expect player.press("\r").contains("Best 4   Score 4 of 31")
   expect player.status() == "☆☆☆ Shift over: 4t delivered, 6 left in line."
 }
 
 test "Enter stops at an overload, and only the freight that's across by then scores" {
   var player = after(2, doomed_keys)
-  expect player.app.game.phase() is :clearing and player.screen().contains("Score 10 of 31")
+  expect player.game().phase() is :clearing and player.screen().contains("Score 10 of 31")
   ended = player.press("\r")
   expect ended.contains("Best 17   Score 17 of 31") and ended.contains("6!▙")
   expect player.status() == "★☆☆ Overload! Gauge A read 46, over its limit of 40."
@@ -71,7 +71,7 @@ test "while the last trucks roll, the line of keys has Enter, and no move or pla
 // said.
 fn expect_true_warnings(edit player: Player) {
   var said = List<Text>()
-  while player.app.game.phase() is :clearing {
+  while player.game().phase() is :clearing {
     said.push(player.status())
     _ = player.wait(1, beat)
   }
@@ -107,13 +107,13 @@ test "each key that's offered as the trucks roll does something" (
   slips: Slips,
 ) {
   var player = after_deciding(number + 1, slips, 0)
-  if player.app.game.phase() is not :clearing { return }
+  if player.game().phase() is not :clearing { return }
 
   words = keys_of(player.grid()).split_in(ascii_set(" /")).map(word => Text(word))
   expect words.has("Enter")
   for key in words.filter(word => word.size == 1) + ["\r"] {
-    var other = Player { app: player.app, session: Player.new().session }
-    expect other.press(key) != player.screen() or other.session.has_quit()
+    var other = Player { app: player.app, terminal: Player.new().terminal }
+    expect other.press(key) != player.screen() or other.terminal.has_quit()
   }
 }
 
@@ -129,9 +129,9 @@ test "skipping ends the shift just as waiting does" (
 
 test "skipping leaves the plan's later moves alone" {
   var player = after(1, "hhhhhhar" + "dddda")
-  before = copy player.app.plan
+  before = copy player.app.session.plan
   expect player.press("\r").contains("Shift over")
-  expect player.app.plan == before and before.moves[6] is :admit
+  expect player.app.session.plan == before and before.moves[6] is :admit
 }
 
 test "the Enter that makes a plan's moves doesn't skip as well" {

@@ -1,12 +1,12 @@
 // What the screen shows, and what each key does.
 import extra/term_ui as ui
 import extra/tui { Frame, Key, Run, Style }
-import ./app { App, HelpPage }
+import ./app { App }
 import ./curves
 import ./demo { Demo }
 import ./preview_table
 import ./game { Game }
-import ./help
+import ./help { HelpPage }
 import ./layout { screen_columns, screen_rows }
 import ./plan_outcome
 import ./plan_table
@@ -50,7 +50,7 @@ pub fn show(edit app: App) {
 
       if app.demo is not none {
         handle_demo(edit app)
-      } else if app.cursor is not none {
+      } else if app.session.cursor is not none {
         handle_plan(edit app)
       } else {
         handle_play(edit app)
@@ -82,7 +82,7 @@ fn help_dialog(edit app: App, page: HelpPage) {
 
 fn handle_quit(edit app: App) {
   if is_typed('q') {
-    if app.has_begun { app.is_asking_to_quit = true } else { ui.quit() }
+    if app.session.has_begun { app.is_asking_to_quit = true } else { ui.quit() }
   }
 }
 
@@ -95,34 +95,36 @@ fn quit_dialog(edit app: App) {
 }
 
 fn handle_play(edit app: App) {
-  if is_either_pressed('a', :right) { app.play(:admit) }
-  if is_either_pressed('h', :char(' ')) { app.play(:hold) }
-  if is_either_pressed('d', :down) { app.play(:detour) }
-  if is_either_pressed('u', :left) { app.undo() }
-  if ui.is_pressed(:enter) { app.skip_wait() }
-  if is_typed('t') { app.open_plan() }
-  if is_typed('r') { app.restart() }
-  if is_typed('s') { app.demo = Demo.new(app.level) }
+  if is_either_pressed('a', :right) { app.session.play(:admit) }
+  if is_either_pressed('h', :char(' ')) { app.session.play(:hold) }
+  if is_either_pressed('d', :down) { app.session.play(:detour) }
+  if is_either_pressed('u', :left) { app.session.undo() }
+  if ui.is_pressed(:enter) { app.session.skip_wait() }
+  if is_typed('t') { app.session.open_plan() }
+  if is_typed('r') { app.session.restart() }
+  if is_typed('s') { app.demo = Demo.new(app.session.level) }
   if is_typed('?') { app.help = :playing }
-  if is_typed('n') { app.change_level(1) }
-  if is_typed('p') { app.change_level(-1) }
-  if app.game.phase() is :clearing and ui.every("roll", rolling_beat) { app.play(:hold) }
+  if is_typed('n') { app.session.change_level(1) }
+  if is_typed('p') { app.session.change_level(-1) }
+  if app.session.game.phase() is :clearing and ui.every("roll", rolling_beat) {
+    app.session.play(:hold)
+  }
 }
 
 fn handle_plan(edit app: App) {
-  if ui.is_pressed(:left) { app.edit_plan(:left) }
-  if ui.is_pressed(:right) { app.edit_plan(:right) }
-  if ui.is_pressed(:home) { app.edit_plan(:home) }
-  if ui.is_pressed(:end) { app.edit_plan(:end) }
-  if is_typed('a') { app.edit_plan(:write(:admit)) }
-  if is_either_pressed('h', :char(' ')) { app.edit_plan(:write(:hold)) }
-  if is_either_pressed('d', :down) { app.edit_plan(:write(:detour)) }
-  if is_typed('i') { app.edit_plan(:insert) }
-  if is_typed('x') { app.edit_plan(:remove) }
-  if is_typed('c') { app.edit_plan(:clear) }
-  if is_typed('u') { app.undo_edit() }
-  if ui.is_pressed(:enter) { app.play_plan() }
-  if is_either_pressed('t', :escape) { app.close_plan() }
+  if ui.is_pressed(:left) { app.session.edit_plan(:left) }
+  if ui.is_pressed(:right) { app.session.edit_plan(:right) }
+  if ui.is_pressed(:home) { app.session.edit_plan(:home) }
+  if ui.is_pressed(:end) { app.session.edit_plan(:end) }
+  if is_typed('a') { app.session.edit_plan(:write(:admit)) }
+  if is_either_pressed('h', :char(' ')) { app.session.edit_plan(:write(:hold)) }
+  if is_either_pressed('d', :down) { app.session.edit_plan(:write(:detour)) }
+  if is_typed('i') { app.session.edit_plan(:insert) }
+  if is_typed('x') { app.session.edit_plan(:remove) }
+  if is_typed('c') { app.session.edit_plan(:clear) }
+  if is_typed('u') { app.session.undo_edit() }
+  if ui.is_pressed(:enter) { app.session.play_plan() }
+  if is_either_pressed('t', :escape) { app.session.close_plan() }
   if is_typed('?') { app.help = :planning }
 }
 
@@ -150,13 +152,18 @@ fn board(app: App, rows: Size) {
   if app.demo is some(watched) {
     game_panels(app, watched.game, status.demo_line(watched), rows)
     key_line(demo_keys)
-  } else if app.cursor is some(cursor) {
-    pictured = plan_outcome.picture(app.game, app.plan, cursor)
-    game_panels(app, pictured, status.plan_line(app.level, app.game, app.plan), rows)
+  } else if app.session.cursor is some(cursor) {
+    pictured = plan_outcome.picture(app.session.game, app.session.plan, cursor)
+    game_panels(
+      app,
+      pictured,
+      status.plan_line(app.session.level, app.session.game, app.session.plan),
+      rows,
+    )
     key_line(plan_keys)
   } else {
-    game_panels(app, app.game, status.line(app.level, app.game), rows)
-    key_line(match app.game.phase() {
+    game_panels(app, app.session.game, status.line(app.session.level, app.session.game), rows)
+    key_line(match app.session.game.phase() {
       :open => playing_keys
       :clearing => rolling_keys
       :finished | :overloaded => ended_keys
@@ -170,7 +177,7 @@ fn game_panels(app: App, game: Game, message: Run, rows: Size) {
   (scale, gap) = spacing(gauges, rows)
   ui.column(gap: gap, () => {
     ui.canvas(height: :fixed(1), (edit frame) => {
-      draw_header(edit frame, app, if app.cursor is none { game } else { app.game })
+      draw_header(edit frame, app, if app.session.cursor is none { game } else { app.session.game })
     })
 
     ui.canvas(height: :fixed(scene.height), (edit frame) => scene.draw(edit frame, game))
@@ -179,10 +186,13 @@ fn game_panels(app: App, game: Game, message: Run, rows: Size) {
       ui.canvas(height: :fixed(height), (edit frame) => curves.draw(edit frame, game, index))
     }
 
-    ui.canvas(height: :fixed(preview_table.height(gauges)), (edit frame) => match app.cursor {
-      some(cursor) => plan_table.draw(edit frame, app.game, app.plan, cursor)
-      none => preview_table.draw(edit frame, game)
-    })
+    ui.canvas(
+      height: :fixed(preview_table.height(gauges)),
+      (edit frame) => match app.session.cursor {
+        some(cursor) => plan_table.draw(edit frame, app.session.game, app.session.plan, cursor)
+        none => preview_table.draw(edit frame, game)
+      },
+    )
 
     ui.styled_text([Run { text: " " }, message], wraps: false)
   })
@@ -196,13 +206,13 @@ fn draw_header(edit frame: Frame, app: App, game: Game) {
     "Gate closed"
   }
 
-  best = if app.best_score() is some(score) { "Best {score}   " } else { "" }
-  mode = if app.cursor is none { "" } else { "Planning   " }
-  figures = "  {mode}{best}Score {game.score()} of {app.level.target}   {gate.pad_end(17)} "
-  var name = " Level {app.number}: {app.level.title}"
-  if app.cursor is not none {
+  best = if app.session.best_score() is some(score) { "Best {score}   " } else { "" }
+  mode = if app.session.cursor is none { "" } else { "Planning   " }
+  figures = "  {mode}{best}Score {game.score()} of {app.session.level.target}   {gate.pad_end(17)} "
+  var name = " Level {app.session.number}: {app.session.level.title}"
+  if app.session.cursor is not none {
     room = frame.columns - figures.size
-    name = [name, " Level {app.number}"].first_where(text => text.size <= room) else ""
+    name = [name, " Level {app.session.number}"].first_where(text => text.size <= room) else ""
   }
 
   frame.put(0, 0, name.pad_end(frame.columns), style)

@@ -52,16 +52,16 @@ test "an overload names the gauge, and later moves do nothing" {
 
 test "a small terminal says what it needs, and takes no moves unseen" {
   var player = Player.new(each((79, 24), (80, 23)))
-  expect player.press("a").contains("at least 80 by 24") and player.app.game.beat == 0
+  expect player.press("a").contains("at least 80 by 24") and player.game().beat == 0
 }
 
 test "trucks stop rolling while the terminal is too small, and go on when it has room" {
   var player = Player.new()
   before = player.press(each("ahhhaahhhaa", "s"))
-  player.session.resize((79, 24))
+  player.terminal.resize((79, 24))
   _ = player.screen()
   _ = player.wait(3, demo_beat)
-  player.session.resize((80, 24))
+  player.terminal.resize((80, 24))
   expect player.screen() == before
   expect player.wait(1, demo_beat) != before
 }
@@ -124,11 +124,11 @@ test "u takes back an overload, r starts again, and n and p change the level" {
 test "typing each level's solution wins it, and the smallest screen has room for everything" {
   var player = Player.new()
   for _ in 1..=30 {
-    (screen, model) = (player.screen(), Model.new(player.app.level))
-    expect screen.contains(player.app.level.tip) and screen.contains("q quit")
+    (screen, model) = (player.screen(), Model.new(player.app.session.level))
+    expect screen.contains(player.app.session.level.tip) and screen.contains("q quit")
     expect screen.contains(model.line.map(weight => label_of(model, weight)).join(" "))
     expect not screen.contains("…")
-    _ = player.press(keys_for(player.app.level.solution))
+    _ = player.press(keys_for(player.app.session.level.solution))
     expect player.wait(16, rolling_beat).contains("★★★ Shift over")
     _ = player.press("n")
   }
@@ -138,8 +138,8 @@ test "any keys leave a whole screen, at any size" (choices: List<u8>, wider: u8,
   var player = Player.new((80 + wider / 8, 24 + taller / 8))
   _ = player.screen()
   for choice in choices.first_items(100) {
-    events = player.session.active_events()
-    player.session.send_event(events[choice % events.size])
+    events = player.terminal.active_events()
+    player.terminal.send_event(events[choice % events.size])
     screen = player.wait(1, rolling_beat)
     expect screen.contains(if player.app.is_asking_to_quit { quit_question } else { "q quit" })
   }
@@ -171,7 +171,7 @@ test "s plays the sequence of the level that the player is on, from its start to
   }
 
   expect player.status() == "The known safe sequence: it scored {level.target}."
-  expect player.app.best_score() is none
+  expect player.app.session.best_score() is none
 }
 
 test "Esc leaves the safe sequence or the help" {
