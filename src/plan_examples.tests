@@ -298,7 +298,7 @@ test "u brings back a move with no truck that an insert pushed off the end" {
   var player = after(1, "t" + "d".repeat(17) + home)
   before = player.screen()
   expect player.press("i") != before and player.press("u") == before
-  expect player.app.session.plan.moves == List.filled(17, Move.detour)
+  expect player.app.session.editor.plan.moves == List.filled(17, Move.detour)
 }
 
 test "a detour that comes after the overload costs nothing" {

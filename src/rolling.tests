@@ -129,9 +129,9 @@ test "skipping ends the shift just as waiting does" (
 
 test "skipping leaves the plan's later moves alone" {
   var player = after(1, "hhhhhhar" + "dddda")
-  before = copy player.app.session.plan
+  before = copy player.app.session.editor.plan
   expect player.press("\r").contains("Shift over")
-  expect player.app.session.plan == before and before.moves[6] is :admit
+  expect player.app.session.editor.plan == before and before.moves[6] is :admit
 }
 
 test "the Enter that makes a plan's moves doesn't skip as well" {

@@ -1,28 +1,24 @@
 // The player's session: the level, the game on it, the plans and the best scores. This module knows
 // nothing about the screen.
 import ./campaign { LevelNumber }
-import ./editor { Command }
+import ./editor {
+  Command, Editor, can_undo, has_no_edits, keeps_plan, remembers_edit, takes_back_edit,
+}
 import ./game { Game, Move, heeds_limits }
 import ./level { Level }
 import ./plan { Plan }
 import ./plan_spec { follows, holds_until, score_at }
 
-// A change to the plan. `beat` counts from the start of the shift, since the game can be undone or
-// retried before the edit is.
-data Edit { before: Plan, beat: Size }
-
-// `past` has the game as it was before each of the player's decisions. There's a
-// `cursor` while the plan is open, which is 0 on the next beat. `left_plans` has each level's plan
-// as it was when the player last left it, and is frozen because every key copies the App.
+// `past` has the game as it was before each of the player's decisions. `left_plans` has each
+// level's plan as it was when the player last left it, and is frozen because every key copies the
+// App.
 pub type Session {
   pub readonly number: LevelNumber,
   pub readonly level: Level,
   pub readonly game: Game,
-  pub readonly plan: Plan,
-  pub readonly cursor: Size? = none,
+  pub readonly editor: Editor,
   pub readonly has_begun: Bool = false,  // a move has been made or a plan changed, on any level
   past: List<Game> = [],
-  edits: List<Edit> = [],  // since the last decision or change of level
   best_scores: Map<LevelNumber, Int> = Map(),
   left_plans: Frozen<Map<LevelNumber, Plan>> = Frozen.of(Map()),
 }
@@ -32,14 +28,13 @@ pub type Session {
   // The player's game never goes on past a beat at which a gauge was over its limit.
   claim heeds_limits(@game) and every earlier in @past { heeds_limits(earlier) }
   // A plan always has a move for each beat of its own level, however it came back.
-  claim @plan.moves.size == @level.shift.beats and @level.shift.beats == beats_on(@number)
-  claim every step in @edits { step.before.moves.size == @level.shift.beats }
+  claim @editor.plan.moves.size == @level.shift.beats and @level.shift.beats == beats_on(@number)
   claim every number, plan in @left_plans.value { plan.moves.size == beats_on(number) }
   // Nothing that's done on one level changes or forgets another level's plan.
   claim every method {
     every number, plan in (old @left_plans).value {
       number == old @number
-        or (@left_plans.value.get(number) == plan and (number != @number or @plan == plan))
+        or (@left_plans.value.get(number) == plan and (number != @number or @editor.plan == plan))
     }
   }
   // A level's best score never goes down, and is never forgotten.
@@ -51,32 +46,31 @@ pub type Session {
 
 fn beats_on(number: LevelNumber) -> Int { campaign.level_at(number).shift.beats }
 
-// The plan is as it was, and so are the edits that can be taken back.
-spec fn keeps_plan(after: Session, before: Session) -> Bool {
-  after.plan == before.plan and after.edits == before.edits
-}
-
 pub fn Session.new(number: LevelNumber) -> Session {
   first = campaign.level_at(number)
-  Session { number, level: first, game: Game.new(first.shift), plan: Plan.new(first.shift) }
+  Session {
+    number,
+    level: first,
+    game: Game.new(first.shift),
+    editor: Editor.new(Plan.new(first.shift)),
+  }
 }
 
 // A move that the game doesn't allow is ignored.
 pub fn Session.play(edit self, move: Move) {
   // A decision changes the plan only at its own beat, and leaves no edit to take back.
   claim if (old @game).phase() is :open {
-    @edits.is_empty() and every beat, planned in old @plan.moves {
-      @plan.moves[beat] == if beat == old @game.beat { move } else { planned }
+    has_no_edits(@editor) and every beat, planned in old @editor.plan.moves {
+      @editor.plan.moves[beat] == if beat == old @game.beat { move } else { planned }
     }
   } else {
-    keeps_plan(self, old self)
+    keeps_plan(@editor, old @editor)
   }
 
   // Rolling on isn't a decision, so one undo goes back over all of it, and it isn't in the plan.
   if @game.phase() is :open {
     @past.push(@game)
-    @plan.write(@game.beat, move)
-    @edits.clear()
+    @editor.record(@game.beat, move)
     @has_begun = true
   }
 
@@ -98,7 +92,7 @@ pub fn Session.skip_wait(edit self) {
   claim counts_rolling_shift(self, old self)
 
   // It isn't a decision, so it's neither in the plan nor a step for undo.
-  claim keeps_plan(self, old self) and identical(@past, old @past) and @number == old @number
+  claim keeps_plan(@editor, old @editor) and identical(@past, old @past) and @number == old @number
 
   while @game.phase() is :clearing {
     invariant if @game.phase() is :clearing or @game.beat == old @game.beat {
@@ -133,14 +127,14 @@ spec fn counts_score(after: Session, before: Session, score: Int) -> Bool {
 }
 
 pub fn Session.undo(edit self) {
-  claim identical(@best_scores, old @best_scores) and keeps_plan(self, old self)
+  claim identical(@best_scores, old @best_scores) and keeps_plan(@editor, old @editor)
 
   if @past.pop() is some(earlier) { @game = earlier }
 }
 
 // A shift whose last trucks are rolling counts toward the best score.
 pub fn Session.restart(edit self) {
-  claim counts_rolling_shift(self, old self) and keeps_plan(self, old self)
+  claim counts_rolling_shift(self, old self) and keeps_plan(@editor, old @editor)
 
   @skip_wait()
   @game = Game.new(@level.shift)
@@ -154,76 +148,60 @@ spec fn is_same_but_for_plan(after: Session, before: Session) -> Bool {
 }
 
 pub fn Session.open_plan(edit self) {
-  claim is_same_but_for_plan(self, old self) and keeps_plan(self, old self)
+  claim is_same_but_for_plan(self, old self) and keeps_plan(@editor, old @editor)
 
-  if @game.phase() is :open { @cursor = 0 }
+  if @game.phase() is :open { @editor.open() }
 }
 
 pub fn Session.close_plan(edit self) {
-  claim is_same_but_for_plan(self, old self) and keeps_plan(self, old self)
+  claim is_same_but_for_plan(self, old self) and keeps_plan(@editor, old @editor)
 
-  @cursor = none
+  @editor.close()
 }
 
 pub fn Session.edit_plan(edit self, command: Command) {
   claim is_same_but_for_plan(self, old self)
 
   // It's a step for undo just if it changes the plan.
-  claim if @plan == old @plan {
-    @edits == old @edits
-  } else {
-    old @cursor is some(cursor)
-      and @edits.last() is some(last)
-      and last.before == old @plan
-      and last.beat == @game.beat + cursor
-      and @edits == old @edits + [last]
-  }
+  claim remembers_edit(@editor, old @editor, @game)
 
-  cursor = @cursor else return
-  before = copy @plan
-  @cursor = editor.apply(edit @plan, @game, cursor, command)
-  if @plan != before {
-    @edits.push(Edit { before, beat: @game.beat + cursor })
-    @has_begun = true
-  }
+  if @editor.apply(@game, command) { @has_begun = true }
 }
 
-// Takes back the last edit that changed the plan, and puts the cursor where that was done.
 pub fn Session.undo_edit(edit self) {
   claim is_same_but_for_plan(self, old self)
-  claim if old @cursor is not none and (old @edits).last() is some(last) {
-    @plan == last.before
-      and @edits + [last] == old @edits
-      and @cursor is some(cursor)
-      and @game.beat + cursor == last.beat
+  claim if can_undo(old @editor) {
+    takes_back_edit(@editor, old @editor, @game)
   } else {
     identical(self, old self)
   }
 
-  if @cursor is none { return }
-  last = @edits.pop() else return
-  @plan = last.before
-  @cursor = last.beat - @game.beat
+  @editor.undo(@game)
 }
 
 // Closes the plan, and really makes the moves before its cursor, while there's a decision left.
 pub fn Session.play_plan(edit self) {
-  claim @cursor is none and @plan == old @plan and follows(@game, old @game, @plan.moves)
+  claim @editor.cursor is none
+    and @editor.plan == old @editor.plan
+    and follows(@game, old @game, @editor.plan.moves)
 
   // Each move is a decision that undo can take back, and only running out of those stops it short.
   claim @past.size - old @past.size == @game.beat - old @game.beat
-  claim if old @cursor is some(cursor) {
+  claim if old @editor.cursor is some(cursor) {
     made = @game.beat - old @game.beat
     made == cursor or (made < cursor and @game.phase() is not :open)
   }
 
-  cursor = @cursor.take() else return
+  cursor = @editor.cursor else return
+  @editor.close()
   for made in 0..cursor {
-    invariant @cursor is none and @plan == old @plan and follows(@game, old @game, @plan.moves)
+    invariant @editor.cursor is none
+      and @editor.plan == old @editor.plan
+      and follows(@game, old @game, @editor.plan.moves)
     invariant @game.beat == old @game.beat + made and @past.size == old @past.size + made
 
     if @game.phase() is not :open { break }
-    @play(@plan.next_move(@game))
+    @play(@editor.plan.next_move(@game))
   }
 }
 
@@ -242,15 +220,16 @@ pub fn Session.change_level(edit self, step: Int) {
 
   // The plan that's left is kept, a first visit has a new one, and no edit comes along.
   claim if @number != old @number {
-    @left_plans.value.get(old @number) == old @plan
-      and ((old @left_plans).value.has(@number) or every move in @plan.moves { move is :hold })
-      and @edits.is_empty()
+    @left_plans.value.get(old @number) == old @editor.plan
+      and ((old @left_plans).value.has(@number)
+        or every move in @editor.plan.moves { move is :hold })
+      and has_no_edits(@editor)
   }
 
   sum = @number.checked_add(step) else return
   number = LevelNumber.of(sum) else return
   @skip_wait()
-  @left_plans.edit_value(plans => { plans[@number] = @plan })
+  @left_plans.edit_value(plans => { plans[@number] = @editor.plan })
   self = Session {
     ..Session.new(number),
     best_scores: @best_scores,
@@ -258,5 +237,5 @@ pub fn Session.change_level(edit self, step: Int) {
     has_begun: @has_begun,
   }
 
-  if @left_plans.value.get(number) is some(left) { @plan = left }
+  if @left_plans.value.get(number) is some(left) { @editor = Editor.new(left) }
 }

@@ -52,11 +52,11 @@ test "there's no level before the first or after the last" {
 
 // Returns the plan as a letter for each beat, without the holds at its end.
 fn Session.planned(self) -> Text {
-  keys_for(@plan.moves).replace("h", " ").trim_end().replace(" ", ".")
+  keys_for(@editor.plan.moves).replace("h", " ").trim_end().replace(" ", ".")
 }
 
 test "a plan starts with a hold for each beat until the gate closes" {
-  expect Session.new(1).plan.moves == List.filled(17, Move.hold)
+  expect Session.new(1).editor.plan.moves == List.filled(17, Move.hold)
 }
 
 test "a decision is written into the plan at its beat, and undo and retry leave it there" {
@@ -88,11 +88,11 @@ test "a level starts with a new plan, and has its own again when the player come
   session.change_level(-1)
   expect session.planned() == "a"
   session.change_level(1)
-  expect session.plan.moves == List.filled(25, Move.hold)
+  expect session.editor.plan.moves == List.filled(25, Move.hold)
   session.play(:detour)
   session.change_level(-1)
   expect session.planned() == "a"
-    and session.plan.moves.size == 17
+    and session.editor.plan.moves.size == 17
     and session.game == Session.new(1).game
   session.play_all([:hold, :admit])
   session.change_level(1)

@@ -50,7 +50,7 @@ pub fn show(edit app: App) {
 
       if app.demo is not none {
         handle_demo(edit app)
-      } else if app.session.cursor is not none {
+      } else if app.session.editor.cursor is not none {
         handle_plan(edit app)
       } else {
         handle_play(edit app)
@@ -152,12 +152,12 @@ fn board(app: App, rows: Size) {
   if app.demo is some(watched) {
     game_panels(app, watched.game, status.demo_line(watched), rows)
     key_line(demo_keys)
-  } else if app.session.cursor is some(cursor) {
-    pictured = plan_outcome.picture(app.session.game, app.session.plan, cursor)
+  } else if app.session.editor.cursor is some(cursor) {
+    pictured = plan_outcome.picture(app.session.game, app.session.editor.plan, cursor)
     game_panels(
       app,
       pictured,
-      status.plan_line(app.session.level, app.session.game, app.session.plan),
+      status.plan_line(app.session.level, app.session.game, app.session.editor.plan),
       rows,
     )
     key_line(plan_keys)
@@ -177,7 +177,11 @@ fn game_panels(app: App, game: Game, message: Run, rows: Size) {
   (scale, gap) = spacing(gauges, rows)
   ui.column(gap: gap, () => {
     ui.canvas(height: :fixed(1), (edit frame) => {
-      draw_header(edit frame, app, if app.session.cursor is none { game } else { app.session.game })
+      draw_header(
+        edit frame,
+        app,
+        if app.session.editor.cursor is none { game } else { app.session.game },
+      )
     })
 
     ui.canvas(height: :fixed(scene.height), (edit frame) => scene.draw(edit frame, game))
@@ -188,8 +192,9 @@ fn game_panels(app: App, game: Game, message: Run, rows: Size) {
 
     ui.canvas(
       height: :fixed(preview_table.height(gauges)),
-      (edit frame) => match app.session.cursor {
-        some(cursor) => plan_table.draw(edit frame, app.session.game, app.session.plan, cursor)
+      (edit frame) => match app.session.editor.cursor {
+        some(cursor) =>
+          plan_table.draw(edit frame, app.session.game, app.session.editor.plan, cursor)
         none => preview_table.draw(edit frame, game)
       },
     )
@@ -207,10 +212,10 @@ fn draw_header(edit frame: Frame, app: App, game: Game) {
   }
 
   best = if app.session.best_score() is some(score) { "Best {score}   " } else { "" }
-  mode = if app.session.cursor is none { "" } else { "Planning   " }
+  mode = if app.session.editor.cursor is none { "" } else { "Planning   " }
   figures = "  {mode}{best}Score {game.score()} of {app.session.level.target}   {gate.pad_end(17)} "
   var name = " Level {app.session.number}: {app.session.level.title}"
-  if app.session.cursor is not none {
+  if app.session.editor.cursor is not none {
     room = frame.columns - figures.size
     name = [name, " Level {app.session.number}"].first_where(text => text.size <= room) else ""
   }
