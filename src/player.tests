@@ -45,7 +45,7 @@ pub fn after(level: LevelNumber, keys: Str) -> Player {
 
 pub fn screen_after(keys: Str) -> Text { after(1, keys).screen() }
 
-pub fn Player.game(self) -> read Game { @app.session.game }
+pub fn Player.game(self) -> read Game { @app.session.game() }
 
 fn Player.frame(edit self) -> Frame {
   @terminal.render((edit provider) => with ui.View = edit provider { view.show(edit @app) })

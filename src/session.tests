@@ -2,17 +2,17 @@ import ./player { keys_for }
 
 fn Session.play_all(edit self, moves: [Move]) {
   for move in moves { @play(move) }
-  while @game.phase() is :clearing { @play(:hold) }
+  while @game().phase() is :clearing { @play(:hold) }
 }
 
 test "undo takes back the last decision, wherever that led" (moves: List<Move>, last: Move) {
   var session = Session.new(1)
   session.play_all(moves)
-  if session.game.is_over() { session.undo() }
-  before = copy session.game
+  if session.game().is_over() { session.undo() }
+  before = copy session.game()
   session.play_all([last])
   session.undo()
-  expect session.game == before and before.phase() is :open
+  expect session.game() == before and before.phase() is :open
 }
 
 test "undo does nothing at the start, or after a restart" {
@@ -21,7 +21,7 @@ test "undo does nothing at the start, or after a restart" {
   session.play_all([:admit, :hold])
   session.restart()
   session.undo()
-  expect session.game == Session.new(1).game
+  expect session.game() == Session.new(1).game()
 }
 
 test "each level keeps its best score" {
@@ -47,7 +47,7 @@ test "there's no level before the first or after the last" {
   var session = Session.new(number)
   session.play(:hold)
   session.change_level(step)
-  expect session.number == number and session.game.beat == 1
+  expect session.number == number and session.game().beat == 1
 }
 
 // Returns the plan as a letter for each beat, without the holds at its end.
@@ -75,11 +75,11 @@ test "rolling on and refused moves aren't written into the plan" {
   session.play_all(List.filled(6, Move.hold) + [Move.admit])
   session.restart()
   session.play_all([:detour, :detour, :detour, :detour, :admit, :detour])
-  expect session.game.phase() is :finished and session.planned() == "dddda.a"
+  expect session.game().phase() is :finished and session.planned() == "dddda.a"
 
   session.restart()
   session.play_all([:admit, :admit, :admit, :hold, :detour, :detour])
-  expect session.game.phase() is :overloaded and session.planned() == "aaa.a.a"
+  expect session.game().phase() is :overloaded and session.planned() == "aaa.a.a"
 }
 
 test "a level starts with a new plan, and has its own again when the player comes back" {
@@ -93,7 +93,7 @@ test "a level starts with a new plan, and has its own again when the player come
   session.change_level(-1)
   expect session.planned() == "a"
     and session.editor.plan.moves.size == 17
-    and session.game == Session.new(1).game
+    and session.game() == Session.new(1).game()
   session.play_all([:hold, :admit])
   session.change_level(1)
   expect session.planned() == "d"

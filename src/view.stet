@@ -106,7 +106,7 @@ fn handle_play(edit app: App) {
   if is_typed('?') { app.help = :playing }
   if is_typed('n') { app.session.change_level(1) }
   if is_typed('p') { app.session.change_level(-1) }
-  if app.session.game.phase() is :clearing and ui.every("roll", rolling_beat) {
+  if app.session.game().phase() is :clearing and ui.every("roll", rolling_beat) {
     app.session.play(:hold)
   }
 }
@@ -153,17 +153,17 @@ fn board(app: App, rows: Size) {
     game_panels(app, watched.game, status.demo_line(watched), rows)
     key_line(demo_keys)
   } else if app.session.editor.cursor is some(cursor) {
-    pictured = plan_outcome.picture(app.session.game, app.session.editor.plan, cursor)
+    pictured = plan_outcome.picture(app.session.game(), app.session.editor.plan, cursor)
     game_panels(
       app,
       pictured,
-      status.plan_line(app.session.level, app.session.game, app.session.editor.plan),
+      status.plan_line(app.session.level, app.session.game(), app.session.editor.plan),
       rows,
     )
     key_line(plan_keys)
   } else {
-    game_panels(app, app.session.game, status.line(app.session.level, app.session.game), rows)
-    key_line(match app.session.game.phase() {
+    game_panels(app, app.session.game(), status.line(app.session.level, app.session.game()), rows)
+    key_line(match app.session.game().phase() {
       :open => playing_keys
       :clearing => rolling_keys
       :finished | :overloaded => ended_keys
@@ -180,7 +180,7 @@ fn game_panels(app: App, game: Game, message: Run, rows: Size) {
       draw_header(
         edit frame,
         app,
-        if app.session.editor.cursor is none { game } else { app.session.game },
+        if app.session.editor.cursor is none { game } else { app.session.game() },
       )
     })
 
@@ -194,7 +194,7 @@ fn game_panels(app: App, game: Game, message: Run, rows: Size) {
       height: :fixed(preview_table.height(gauges)),
       (edit frame) => match app.session.editor.cursor {
         some(cursor) =>
-          plan_table.draw(edit frame, app.session.game, app.session.editor.plan, cursor)
+          plan_table.draw(edit frame, app.session.game(), app.session.editor.plan, cursor)
         none => preview_table.draw(edit frame, game)
       },
     )
