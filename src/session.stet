@@ -10,10 +10,10 @@ import ./game { Game, Move }
 import ./level { Level }
 import ./plan { Plan }
 import ./plan_spec { follows, holds_until, score_at }
+import ./shelf { Shelf, on_shelf }
 
-// `left_plans` has each
-// level's plan as it was when the player last left it, and is frozen because every key copies the
-// App.
+// `editor` has the current level's plan, and `shelf` has those of the other levels that have been
+// visited. What's in `attempt` or `editor` starts afresh on each level, and any other field lasts.
 pub type Session {
   pub readonly number: LevelNumber,
   pub readonly level: Level,
@@ -21,26 +21,37 @@ pub type Session {
   pub readonly editor: Editor,
   pub readonly has_begun: Bool = false,  // a move has been made or a plan changed, on any level
   best_scores: BestScores = BestScores.new(),
-  left_plans: Frozen<Map<LevelNumber, Plan>> = Frozen.of(Map()),
+  shelf: Shelf = Shelf.new(),
 }
   // The player is always on the level's own shift, even after an undo, so its target can be won.
   claim identical(@attempt.game.shift, @level.shift)
   // A plan always has a move for each beat of its own level, however it came back.
-  claim @editor.plan.moves.size == @level.shift.beats and @level.shift.beats == beats_on(@number)
-  claim every number, plan in @left_plans.value { plan.moves.size == beats_on(number) }
-  // Nothing that's done on one level changes or forgets another level's plan.
+  claim @editor.plan.moves.size == @level.shift.beats
+  // A plan is only ever in one place.
+  claim on_shelf(@shelf, @number) is none
+  // Nothing that's done on one level changes, forgets or makes up another level's plan.
   claim every method {
-    every number, plan in (old @left_plans).value {
-      number == old @number
-        or (@left_plans.value.get(number) == plan and (number != @number or @editor.plan == plan))
+    every number: LevelNumber {
+      if on_shelf(old @shelf, number) is some(left) {
+        holds_level(self, number, left.level, left.plan)
+      } else {
+        number == old @number or on_shelf(@shelf, number) is none
+      }
     }
+  }
+  // A level is never swapped for another under the same number.
+  claim every method {
+    if @number == old @number { identical(@level, old @level) }
   }
   // A level's best score never goes down, and is never forgotten.
   claim every method { keeps_or_betters(@best_scores, old @best_scores) }
 
-fn beats_on(number: LevelNumber) -> Int { campaign.level_at(number).shift.beats }
-
 pub fn Session.new(number: LevelNumber) -> Session {
+  // This claim and the last on `change_level` assume that `level_at` returns, which is only
+  // tested. No other claim relies on that.
+  claim identical(result.level, campaign.level_at(number)) and result.number == number
+  claim every other: LevelNumber { on_shelf(result.shelf, other) is none }
+
   first = campaign.level_at(number)
   Session {
     number,
@@ -184,24 +195,23 @@ pub fn Session.change_level(edit self, step: Int) {
 
   // The plan that's left is kept, a first visit has a new one, and no edit comes along.
   claim if @number != old @number {
-    @left_plans.value.get(old @number) == old @editor.plan
-      and ((old @left_plans).value.has(@number)
-        or every move in @editor.plan.moves { move is :hold })
-      and has_no_edits(@editor)
+    holds_level(self, old @number, old @level, old @editor.plan) and has_no_edits(@editor)
+  }
+
+  claim if @number != old @number and on_shelf(old @shelf, @number) is none {
+    identical(@level, campaign.level_at(@number))
+      and every move in @editor.plan.moves { move is :hold }
   }
 
   sum = @number.checked_add(step) else return
   number = LevelNumber.of(sum) else return
   @skip_wait()
-  @left_plans.edit_value(plans => { plans[@number] = @editor.plan })
-  self = Session {
-    ..Session.new(number),
-    best_scores: @best_scores,
-    left_plans: @left_plans,
-    has_begun: @has_begun,
-  }
-
-  if @left_plans.value.get(number) is some(left) { @editor = Editor.new(left) }
+  @shelf.put(@number, @level, @editor.plan)
+  next = @shelf.take_out(number)
+  @number = number
+  @level = next.level
+  @attempt = Attempt.new(next.level.shift)
+  @editor = Editor.new(next.plan)
 }
 
 // The rest of this file is for the claims above.
@@ -222,4 +232,15 @@ spec fn counts_rolling_shift(after: Session, before: Session) -> Bool {
 spec fn is_same_but_for_plan(after: Session, before: Session) -> Bool {
   identical((after.number, after.level), (before.number, before.level))
     and identical((after.attempt, after.best_scores), (before.attempt, before.best_scores))
+}
+
+// The session has this level and this plan under the number, whether in play or on the shelf.
+spec fn holds_level(session: Session, number: LevelNumber, level: Level, plan: Plan) -> Bool {
+  if number == session.number {
+    return identical(session.level, level) and session.editor.plan == plan
+  }
+
+  on_shelf(session.shelf, number) is some(left)
+    and identical(left.level, level)
+    and left.plan == plan
 }
