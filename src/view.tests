@@ -1,5 +1,7 @@
 import ./board { expect_board, keys_of, label_of }
 import ./campaign { level_at }
+import ./demo_screen { demo_beat }
+import ./game_screen { rolling_beat }
 import ./model { Model }
 import ./player { Player, after, down, escape, keys_for, left, quit_question, right, screen_after }
 
