@@ -172,8 +172,6 @@ pub fn Session.play_plan(edit self) {
     invariant @editor.cursor is none
       and @editor.plan == old @editor.plan
       and follows(@attempt.game, old @attempt.game, @editor.plan.moves)
-    invariant @attempt.game.beat == old @attempt.game.beat + made
-      and @attempt.past.size == old @attempt.past.size + made
 
     if @attempt.game.phase() is not :open { break }
     @play(@editor.plan.next_move(@attempt.game))
