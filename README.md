@@ -5,13 +5,25 @@ hold it for a beat or send it on a costly detour. A load strains its own span an
 so the heaviest trucks only get across with well-spaced companions. Each tonne that's delivered
 before a gauge passes its limit scores a point.
 
+## Building and starting
+With the Stet toolchain installed, run these in a terminal of at least 80 by 24:
+
     stet build
-    tmp/main              # starts at level 1
-    tmp/main --level 8
+    tmp/main
 
-It needs a terminal of at least 80 by 24. Eight levels teach the game, and the rest are made up from
-their numbers, so they're the same for everyone.
+The game starts at level 1, with the help open. To start elsewhere, run `tmp/main --level 8`. Eight
+levels teach the game, and the rest are made up from their numbers, so they're the same for everyone.
 
+To win level 1, press Enter to close the help, and type `ahhhaahhhaa`. Each `a` admits a truck, and each
+`h` holds the line for a beat. Then wait for the last trucks to roll across, or press Enter again. The
+top line and the status under the bridge now say:
+
+    Level 1: First shift              Best 17   Score 17 of 17   Gate closed
+    ★★★ Shift over: 17t delivered.
+
+Press `n` for the next level, or `q` and then `y` to quit.
+
+## Playing
 | Key | What it does |
 |-|-|
 | `a` or Right | Admit the truck at the gate |
@@ -71,89 +83,33 @@ move that has no truck left, and `×` once the gate has closed. Under each move 
 readings after it.
 
 ## What's proved
-The proofs are about the game's own figures, on any bridge. Which key does what, and how the figures
-are drawn or put into words, are only tested.
+`stet prove` checks these of the game's own figures, for any bridge and any moves.
+- **The shift.** Each gauge reads the exact sum. Each move takes every truck one cell on, and no
+  freight is lost or counted twice. The shift ends at an overload, and is never cut short without one.
+  The score and the stars follow the rules, and a truck has `!` just if it can't cross alone.
+- **The preview.** It comes true if nothing else enters. Until the shift is over, the status is a
+  warning just if holding leads to an overload, and the overload that it finds is the soonest.
+- **The plan.** If you make its moves, the readings, the ending and the score are what it said. Enter
+  makes the moves before the cursor while there's a decision left, and nothing else in the plan changes
+  your game. Only edits and real moves on a level change its plan, and `u` gives back the earlier one.
+- **Best scores.** Skipping the wait, or leaving while the last trucks roll, counts the score that
+  waiting would. Undo records nothing, and no best score ever goes down.
+- **The levels.** Every level that the game makes can be won, since its known sequence earns its
+  target. That rests on a proved check, which runs each time that a level is made, and refuses an unsafe
+  sequence. You always play on the bridge, the trucks and the time of the level that you're on.
 
-**The shift**
-- A gauge's reading is exactly the sum of each truck's weight times the influence where it stands.
-- The trucks on the deck are just those between its ends, and no other truck counts toward a gauge.
-- A game starts with the whole line waiting. Each move takes one beat, which moves every truck one
-  cell. No two trucks share a cell, and no freight is lost or counted twice.
-- No real move is taken once a gauge is over its limit. Until then, you can make any move while the
-  gate has time and a truck, and the trucks on the deck can always roll on. The shift is over just
-  when no move is left.
-- The score is the freight that's across, less 3 for each detour. It earns a star for each whole third
-  of the target, up to three.
-- A truck has `!` in place of its `t`, and is purple, just if it would pass a limit by itself.
-
-**The preview and the warning**
-- If you make a move and then only hold, the gauges read what the preview said, for as long as the
-  game lasts. Past an overload, the preview's readings are still those exact sums.
-- The warning finds the soonest overload that holding leads to, and a gauge that's passed then. It
-  misses none.
-- Until the shift is over, even while the last trucks roll, the status is a warning just if such an
-  overload is coming. Its words are only tested.
-
-**The plan**
-- The plan's readings are the exact sums for the trucks that it lets on, in line order, even past an
-  overload. The bridge that it pictures has just those trucks, and the rest of the line.
-- If you make the plan's moves, each is allowed, and the gauges read what it said. The shift ends when
-  and how it said, with that score. Which gauge it names in an overload is only tested.
-- Enter in the plan makes the moves before the cursor, and stops short only when no decision is left.
-  It leaves the plan as it was.
-- Opening, editing and closing the plan, and taking an edit back, change nothing in the game, the
-  level, what the game's undo goes back to or the best scores.
-- A level's plan changes only by an edit, by taking one back or by a real decision on that level, which
-  writes just its own beat. Coming back to a level gives the plan that was left there, and a first visit
-  gives all holds.
-- `u` in the plan gives back exactly the plan from before the last edit that changed it, with the
-  cursor on that edit's beat, and so on back. With no edit left, it does nothing. Closing the plan with
-  `t` or Esc, undo and retry keep the edits, and a decision or a change of level forgets them.
-
-**Skipping, leaving and best scores**
-- Skipping the wait ends the shift just as waiting would, even in an overload. It leaves the plan and
-  what undo goes back to alone, and does nothing unless the last trucks are rolling.
-- If you skip, retry or change the level while they roll, the score that waiting would give counts
-  toward that level's best, and no other's. At any other time, those three record nothing. Undo never
-  records a score.
-- A level's best score never goes down while the program runs. It isn't saved when you quit.
-
-**The levels**
-- Playing a level's known sequence from its start always finishes the shift with no overload and with
-  the target score, which is above 0.
-- A sequence can become a level just if it's safe and earns something. Safe means that each move is
-  allowed, nothing is left to decide, and no gauge passes its limit, during the moves or after them.
-  The target is the tonnes that it admits, less 3 for each detour.
-- Your game always has its level's bridge, trucks and time, even after an undo, a retry or a change of
-  level. Asking for a level that doesn't exist changes nothing. That a change brings up the right
-  level for its number, and that undo and retry go back to the right beat, are only tested.
-
-## What's checked at run time
-Each time that a level is made, a proved check makes sure that its sequence is safe, and gives it its
-target. A level that fails the check can't be made. That every made-up level passes is only tested,
-on the first hundred levels and on a sample of the rest. src/sequence.stet defines a safe sequence.
+The proofs don't rule out a crash or a hang, and they trust Stet and its standard library. That a
+level is the one for its number assumes that making it (`level_at`) returns. Some claims also take the
+game's word for how a level is made and read (`level_at`, `Step.move` and `Step.weight`), and for which
+move a plan makes next (`Plan.next_move`), so a slip there is left to the tests.
 
 ## What's only tested
-- **The screen.** Tests play the first 12 levels, which have every bridge, and compare the screen
-  with a plain model at each beat: the score, the line, the trucks with their marks and colors,
-  every gauge's meter, curve and boxes, every row of the preview and what it inverts, the warning,
-  the stars and the overload message. The line and the tip are checked on a sample of later levels,
-  and the marks under `NO_COLOR` on level 2. That each reading is whole and apart from its neighbors
-  is checked on every bridge, under random traffic and the heaviest convoys. The warnings while the
-  last trucks roll are compared with how the shift then ends.
-- **The session.** The keys, undo, retry, changing the level and best scores are compared with that
-  model in random play. That `s` shows the current level's sequence, its pace, the help and waiting
-  in a small terminal are tested by examples. Each capital is compared with its small letter on each
-  kind of screen, and in random play. Pressing Enter, `n`, `p` or `r` while the last trucks roll is
-  compared with waiting, on random shifts, and examples check that one Enter does only one thing.
-- **Quitting.** Examples check when `q` asks, and that the trucks and the safe sequence wait. That
-  being asked changes nothing is checked after random play, with random keys pressed meanwhile.
-- **The plan.** What each of its keys does, and what real moves, undo, retry and a change of level
-  do to it, are compared with a plain model in random play. So is its screen: the Plan row, the
-  readings, the cursor, the scrolling, the picture and the status. Other tests read a plan off the
-  screen, make its moves by hand and by Enter, and check that it comes true. The cursor and the
-  overloads are checked under `NO_COLOR` on level 2.
-- **The levels.** Reading a sequence's steps as trucks and moves, the levels' spare beats, that they
-  need companions, that a number always gives the same one, and the shapes of the influence lines.
-- **What the game tells you.** Each tip is checked against its level, and each statement of the help
-  by an example. Tests look for the names of colors on each kind of screen, and must find none.
+`stet test --scripts` checks the rest, by examples and by random play against a plain model.
+- Everything on the screen is only tested: how the figures are drawn and worded, which gauge the status
+  names in an overload, the tips, the help, and that nothing depends on color.
+- So is what each key does. That includes how each edit changes the plan, which beat undo and retry go
+  back to, when `q` asks, and the pace of the rolling trucks and the safe sequence.
+- That a made-up level can be made at all, and passes its check, is tested on the first hundred levels
+  and a sample of the rest. The shapes of the influence lines are tested too.
+
+NOTES.md has the finer rules of the game, and AGENTS.md says what's in each file.
