@@ -83,7 +83,7 @@ move that has no truck left, and `×` once the gate has closed. Under each move 
 readings after it.
 
 ## What's proved
-`stet prove` checks these of the game's own figures, for any bridge and any moves.
+`stet prove` proves the following about the game's own figures, for any bridge and any moves.
 - **The shift.** Each gauge reads the exact sum. Each move takes every truck one cell on, and no
   freight is lost or counted twice. The shift ends at an overload, and is never cut short without one.
   The score and the stars follow the rules, and a truck has `!` just if it can't cross alone.

@@ -1,7 +1,7 @@
 // A plan as the player works on it: its cursor, what each of its keys does, and their undo.
 import ./game { Game, Move }
-import ./plan_outcome
 import ./plan { Plan }
+import ./plan_outcome
 
 pub type Command = left | right | home | end | write(Move) | insert | remove | clear
 

@@ -2,8 +2,8 @@
 import ./campaign { LevelNumber, level_at }
 import ./game { Move }
 import ./model { Model }
-import ./plan_outcome
 import ./plan_board { cursor_of, expect_plan, under_cursor }
+import ./plan_outcome
 import ./player {
   Player, after, down, end, escape, home, key_for, left, quit_question, right, solution_keys,
 }

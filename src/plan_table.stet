@@ -5,8 +5,8 @@ import ./beat_table { put_before, width_of }
 import ./bridge { Bridge }
 import ./game { Game }
 import ./layout { cell_columns, deck_start }
-import ./plan_outcome { Mark }
 import ./plan { Plan }
+import ./plan_outcome { Mark }
 import ./scene { truck_color, truck_label }
 
 // Columns of the usual width line up with the preview's.

@@ -4,7 +4,6 @@ import ./board { expect_meter, expect_preview, table_row }
 import ./bridge { Bridge, Gauge, Weight }
 import ./campaign { level_at }
 import ./curves
-import ./preview_table
 import ./game { Game, Move }
 import ./level { Level, Step }
 import ./model { Model }
@@ -12,6 +11,7 @@ import ./plan { Plan }
 import ./plan_board { expect_table }
 import ./plan_table
 import ./player { Grid, after }
+import ./preview_table
 
 test "a reading of -100 in the preview is apart from its neighbors, and under its beat" {
   var player = after(8, "ahdaaahahhdhaa")

@@ -13,7 +13,7 @@ import ./plan_spec { follows, holds_until, score_at }
 import ./shelf { Shelf, on_shelf }
 
 // `editor` has the current level's plan, and `shelf` has those of the other levels that have been
-// visited. What's in `attempt` or `editor` starts afresh on each level, and any other field lasts.
+// visited. A change of level replaces the first four fields whole, and leaves the rest alone.
 pub type Session {
   pub readonly number: LevelNumber,
   pub readonly level: Level,

@@ -5,8 +5,8 @@ import ./demo { Demo }
 import ./game { Game }
 import ./layout { gauge_letter }
 import ./level { Level }
-import ./plan_outcome
 import ./plan { Plan }
+import ./plan_outcome
 import ./preview
 
 pub fn line(level: Level, game: Game) -> Run {
